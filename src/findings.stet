@@ -1,0 +1,51 @@
+// Compares every version of an address with every other, whatever order they were deployed in,
+// since a reader may skip any number of releases.
+import ./site { File, churn, collide }
+
+// Returns each group of files that have one address, size and time, but not one content.
+pub fn collisions(files: [File]) -> List<List<File>> {
+  // No collision is missed.
+  claim every a in files {
+    every b in files {
+      if collide(a, b) {
+        any group in result { group.has(a) and group.has(b) }
+      }
+    }
+  }
+
+  // There are no false alarms.
+  claim every group in result {
+    every a in group {
+      files.has(a) and any b in group { collide(a, b) }
+    }
+  }
+
+  files
+    .group_by(file => file.stamp())
+    .values()
+    .filter(group => group.any(file => file.content != group[0].content))
+}
+
+// Returns each group of files that have one address and content, but not one time.
+pub fn churned_versions(files: [File]) -> List<List<File>> {
+  // No needless download is missed.
+  claim every a in files {
+    every b in files {
+      if churn(a, b) {
+        any group in result { group.has(a) and group.has(b) }
+      }
+    }
+  }
+
+  // There are no false alarms.
+  claim every group in result {
+    every a in group {
+      files.has(a) and any b in group { churn(a, b) }
+    }
+  }
+
+  files
+    .group_by(file => (file.address, file.content))
+    .values()
+    .filter(group => group.any(file => file.time != group[0].time))
+}

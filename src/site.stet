@@ -1,0 +1,31 @@
+// What a survey knows about the files of a site's releases.
+
+// Whole seconds since 1970, which is all that HTTP's Last-Modified can carry.
+pub type Time = Int
+
+// Two files at one address have the same bytes exactly when their Contents are equal.
+pub data Content { size: Int, id: Size }
+
+// What the server compares to decide that a browser's copy of an address is unchanged.
+pub data Stamp { address: Size, size: Int, time: Time }
+
+// The file that one release serves at one address. Releases, addresses and inodes are numbered
+// from 0. Files that are hard or symbolic links to each other have the same inode.
+pub data File { release: Size, address: Size, inode: Size, content: Content, time: Time }
+
+pub fn File.stamp(self) -> Stamp {
+  Stamp { address: @address, size: @content.size, time: @time }
+}
+
+// A browser that holds one of these files is told that the other is unchanged, which it isn't.
+pub spec fn collide(a: File, b: File) -> Bool {
+  a.address == b.address
+    and a.content != b.content
+    and a.content.size == b.content.size
+    and a.time == b.time
+}
+
+// A browser that holds one of these files downloads the other, and gets the same bytes.
+pub spec fn churn(a: File, b: File) -> Bool {
+  a.address == b.address and a.content == b.content and a.time != b.time
+}
