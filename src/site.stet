@@ -17,6 +17,9 @@ pub fn File.stamp(self) -> Stamp {
   Stamp { address: @address, size: @content.size, time: @time }
 }
 
+// The same file with another time.
+pub fn File.at(self, time: Time) -> File { File { ..self, time } }
+
 // A browser that holds one of these files is told that the other is unchanged, which it isn't.
 pub spec fn collide(a: File, b: File) -> Bool {
   a.address == b.address

@@ -1,0 +1,161 @@
+// Proposes modification times that end both collisions and needless downloads.
+import graph
+import ./site { Content, File, Stamp, Time, churn, collide }
+
+// What browsers may hold under a stamp.
+type Holder = only(Content) | several
+
+// The stamps that the releases have today, and those that have been proposed so far.
+type Ledger = Map<Stamp, Holder>
+
+// Names the files that have to share a time, by their label from `tie_inodes` and their content.
+type GroupKey = (Size, Content)
+
+// Returns a time for each file. `files` comes in order of preference: a version keeps the time of
+// its first file whose time is safe. If none is, it gets the latest safe time up to `now`.
+pub fn propose(files: [File], now: Time) -> List<Time> {
+  claim result.size == files.size
+
+  // Different contents at one address never have the same size and time.
+  claim every i in 0..files.size {
+    every j in 0..files.size { not collide(files[i].at(result[i]), files[j].at(result[j])) }
+  }
+
+  // Identical contents at one address have the same time.
+  claim every i in 0..files.size {
+    every j in 0..files.size { not churn(files[i].at(result[i]), files[j].at(result[j])) }
+  }
+
+  // A browser that filled its cache before the change isn't fooled after it.
+  claim every i in 0..files.size {
+    every cached in files { not collide(files[i].at(result[i]), cached) }
+  }
+
+  // Links to one file have one time, since the disk can't give them two.
+  claim every i in 0..files.size {
+    every j in 0..files.size {
+      if files[i].inode == files[j].inode and files[i].content == files[j].content {
+        result[i] == result[j]
+      }
+    }
+  }
+
+  ties = tie_inodes(files)
+  var ledger = ledger_of(files)
+  times = choose_times(edit ledger, files.group_by(file => (ties[file.inode], file.content)), now)
+  files.map(file => times[(ties[file.inode], file.content)])
+}
+
+// Labels each inode, so that inodes which have to share a time share a label. Copies of a version
+// have to, and a link passes that on from one address to another.
+fn tie_inodes(files: [File]) -> List<Size> {
+  claim every file in files { file.inode < result.size }
+  claim every a in files {
+    every b in files {
+      if a.address == b.address and a.content == b.content { result[a.inode] == result[b.inode] }
+    }
+  }
+
+  var sets = graph.UnionFind.new(), first_inodes = Map<(Size, Content), Size>(), count: Size = 0
+  for at, file in files {
+    invariant every done in files[..at] {
+      done.inode < count
+        and first_inodes.get((done.address, done.content)) is some(first)
+        and sets.smallest_in_set(first) == sets.smallest_in_set(done.inode)
+    }
+
+    _ = sets.union(first_inodes.get_or_insert((file.address, file.content), file.inode), file.inode)
+    count = max(count, file.inode + 1)
+  }
+
+  sets.labels(count)
+}
+
+// Gives each group a time, and reserves it in the ledger at each of the group's addresses.
+fn choose_times(
+  edit ledger: Ledger,
+  groups: Map<GroupKey, List<File>>,
+  now: Time,
+) -> Map<GroupKey, Time> {
+  proved require every key, group in groups {
+    every file in group { file.content == key.1 }
+  }
+
+  claim extends(ledger, old ledger)
+  claim every key, group in groups {
+    result.has(key) and every file in group { owns_stamp(ledger, file.at(result[key])) }
+  }
+
+  var times = Map<GroupKey, Time>()
+  for key, group in groups {
+    invariant extends(ledger, old ledger)
+    invariant every done, members in groups {
+      _rest.has(done)
+        or (times.has(done) and every file in members { owns_stamp(ledger, file.at(times[done])) })
+    }
+
+    time = safe_time(ledger, group, now)
+    reserve(edit ledger, group, time)
+    times[key] = time
+  }
+
+  times
+}
+
+spec fn owns_stamp(ledger: Ledger, file: File) -> Bool {
+  ledger.get(file.stamp()) == :only(file.content)
+}
+
+spec fn extends(later: Ledger, earlier: Ledger) -> Bool {
+  every stamp: Stamp {
+    if earlier.has(stamp) { later.get(stamp) == earlier.get(stamp) }
+  }
+}
+
+fn reserve(edit ledger: Ledger, group: [File], time: Time) {
+  proved require every file in group {
+    file.content == group[0].content and is_safe(ledger, file.at(time))
+  }
+
+  claim extends(ledger, old ledger)
+  claim every file in group { owns_stamp(ledger, file.at(time)) }
+
+  for file in group { ledger[file.at(time).stamp()] = :only(file.content) }
+}
+
+fn ledger_of(files: [File]) -> Ledger {
+  claim every file in files {
+    owns_stamp(result, file) or result.get(file.stamp()) == :several
+  }
+
+  var ledger = Ledger()
+  for file in files {
+    ledger[file.stamp()] = if is_safe(ledger, file) { :only(file.content) } else { :several }
+  }
+
+  ledger
+}
+
+// Whether no other contents have this file's stamp.
+fn is_safe(ledger: Ledger, file: File) -> Bool {
+  holder = ledger.get(file.stamp()) else return true
+  holder == :only(file.content)
+}
+
+fn suits(ledger: Ledger, group: [File], time: Time) -> Bool {
+  group.all(file => is_safe(ledger, file.at(time)))
+}
+
+fn safe_time(ledger: Ledger, group: [File], now: Time) -> Time {
+  claim suits(ledger, group, result)
+
+  for file in group {
+    if suits(ledger, group, file.time) { return file.time }
+  }
+
+  // A new time is near the present, so that it's unlike those of releases that have been deleted.
+  // It counts backward, because servers don't send a Last-Modified that's in the future.
+  var time = now
+  while not suits(ledger, group, time) { time -= 1 }
+  time
+}

@@ -1,0 +1,46 @@
+import ./findings
+import ./samples { Few, Pick, files_of, sample }
+
+test "a time that hid a change is taken from every version that had it" {
+  expect propose([sample(0, "a", 1), sample(1, "b", 1), sample(2, "a", 1)], 100) == [100, 99, 100]
+}
+
+test "a churned version keeps its first safe time" {
+  expect propose([sample(0, "a", 7), sample(1, "a", 5)], 100) == [7, 7]
+  expect propose([sample(0, "a", 1), sample(1, "a", 5), sample(2, "b", 1)], 100) == [5, 5, 100]
+}
+
+test "a new time passes over those that other contents have, even in the future" {
+  files = [sample(0, "a", 1), sample(1, "b", 1), sample(2, "c", 100), sample(3, "d", 9_999)]
+  expect propose(files, 100) == [99, 98, 100, 9_999]
+}
+
+test "a link carries a new time to another address, and to the copies there" {
+  files = [
+    sample(0, "a", 1, inode: 0),
+    sample(1, "b", 1, inode: 1),
+    sample(0, "a", 1, address: 1, inode: 0),
+    sample(1, "a", 1, address: 1, inode: 2),
+    sample(2, "c", 100, address: 1, inode: 3),
+    sample(0, "a", 1, address: 2, inode: 4),
+  ]
+  expect propose(files, 100) == [99, 100, 99, 99, 100, 1]
+}
+
+test "no files need no times" { expect propose([], 100).is_empty() }
+
+test "a second survey finds nothing, and proposes nothing" (picks: List<Pick>, now: Few) {
+  files = files_of(picks)
+  times = propose(files, now)
+  fixed = List.filled_by(files.size, i => files[i].at(times[i]))
+  expect findings.collisions(fixed).is_empty() and findings.churned_versions(fixed).is_empty()
+  expect propose(fixed, 500) == times
+}
+
+test "contents that are in no finding keep their times" (picks: List<Pick>, now: Few) {
+  files = files_of(picks)
+  troubled = (findings.collisions(files) + findings.churned_versions(files)).flat_map(g => g)
+  for i, time in propose(files, now) {
+    if troubled.all(file => file.content != files[i].content) { expect time == files[i].time }
+  }
+}
