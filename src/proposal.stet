@@ -40,10 +40,23 @@ pub fn propose(files: [File], now: Time) -> List<Time> {
     }
   }
 
+  // A site with nothing wrong is left alone.
+  claim if is_healthy(files) {
+    every i in 0..files.size { result[i] == files[i].time }
+  }
+
   ties = tie_inodes(files)
   var ledger = ledger_of(files)
   times = choose_times(edit ledger, files.group_by(file => (ties[file.inode], file.content)), now)
   files.map(file => times[(ties[file.inode], file.content)])
+}
+
+spec fn is_healthy(files: [File]) -> Bool {
+  every a in files {
+    every b in files {
+      not collide(a, b) and not churn(a, b) and (a.inode != b.inode or a.time == b.time)
+    }
+  }
 }
 
 // Labels each inode, so that inodes which have to share a time share a label. Copies of a version
@@ -56,12 +69,34 @@ fn tie_inodes(files: [File]) -> List<Size> {
     }
   }
 
+  claim if is_healthy(files) {
+    every a in files {
+      every b in files {
+        if result[a.inode] == result[b.inode] { a.time == b.time }
+      }
+    }
+  }
+
   var sets = graph.UnionFind.new(), first_inodes = Map<(Size, Content), Size>(), count: Size = 0
   for at, file in files {
     invariant every done in files[..at] {
       done.inode < count
         and first_inodes.get((done.address, done.content)) is some(first)
         and sets.smallest_in_set(first) == sets.smallest_in_set(done.inode)
+    }
+
+    invariant every version, first in first_inodes {
+      any seen in files {
+        seen.inode == first and (seen.address, seen.content) == version
+      }
+    }
+
+    invariant if is_healthy(files) {
+      every a in files {
+        every b in files {
+          if sets.smallest_in_set(a.inode) == sets.smallest_in_set(b.inode) { a.time == b.time }
+        }
+      }
     }
 
     _ = sets.union(first_inodes.get_or_insert((file.address, file.content), file.inode), file.inode)
@@ -86,12 +121,20 @@ fn choose_times(
     result.has(key) and every file in group { owns_stamp(ledger, file.at(result[key])) }
   }
 
+  claim every key, group in groups {
+    if is_settled(old ledger, group) { result[key] == group[0].time }
+  }
+
   var times = Map<GroupKey, Time>()
   for key, group in groups {
     invariant extends(ledger, old ledger)
     invariant every done, members in groups {
       _rest.has(done)
         or (times.has(done) and every file in members { owns_stamp(ledger, file.at(times[done])) })
+    }
+
+    invariant every done, members in groups {
+      if not _rest.has(done) and is_settled(old ledger, members) { times[done] == members[0].time }
     }
 
     time = safe_time(ledger, group, now)
@@ -104,6 +147,10 @@ fn choose_times(
 
 spec fn owns_stamp(ledger: Ledger, file: File) -> Bool {
   ledger.get(file.stamp()) == :only(file.content)
+}
+
+spec fn is_settled(ledger: Ledger, group: [File]) -> Bool {
+  group.size > 0 and every file in group { file.time == group[0].time and owns_stamp(ledger, file) }
 }
 
 spec fn extends(later: Ledger, earlier: Ledger) -> Bool {
@@ -128,8 +175,16 @@ fn ledger_of(files: [File]) -> Ledger {
     owns_stamp(result, file) or result.get(file.stamp()) == :several
   }
 
+  claim if is_healthy(files) {
+    every file in files { owns_stamp(result, file) }
+  }
+
   var ledger = Ledger()
   for file in files {
+    invariant if is_healthy(files) {
+      every other in files { is_safe(ledger, other) }
+    }
+
     ledger[file.stamp()] = if is_safe(ledger, file) { :only(file.content) } else { :several }
   }
 
@@ -148,6 +203,7 @@ fn suits(ledger: Ledger, group: [File], time: Time) -> Bool {
 
 fn safe_time(ledger: Ledger, group: [File], now: Time) -> Time {
   claim suits(ledger, group, result)
+  claim if is_settled(ledger, group) { result == group[0].time }
 
   for file in group {
     if suits(ledger, group, file.time) { return file.time }
