@@ -1,0 +1,59 @@
+// Reads the log that says in which order the releases went live.
+import system
+
+pub type Kind =
+  | new       // a release that hasn't been live before
+  | rollback  // a release that first went live before the one that it replaces
+  | redeploy  // any other release that has been live before
+
+// `number` counts the log's entries from 1, including those whose release is gone.
+pub data Deployment { number: Size, release: Size, kind: Kind }
+
+pub data History {
+  deployments: List<Deployment>,
+  missing: List<Text>,  // names in the log that aren't retained releases
+}
+
+pub type LogError = empty | live_release_missing(Text)
+
+// Each line names one of `releases`, oldest first. Old releases are routinely deleted, but if the
+// live one isn't there, this is the wrong log or the wrong folder.
+pub fn parse(log: [u8], releases: [Text]) -> History {
+  names = system.decode_file_name(log)
+    .lines()
+    .map(line => Text(line.trim()))
+    .filter(name => not name.is_empty() and not name.starts_with("#"))
+  live = names.last() else fail LogError.empty
+  if not releases.has(live) { fail LogError.live_release_missing(live) }
+
+  var deployments = List<Deployment>(), missing = Set<Text>(), debuts = Map<Text, Size>()
+  var previous_debut: Size = 0
+  for at, name in names {
+    debut = debuts.get(name) else at
+    debuts[name] = debut
+    kind: Kind = if debut == at {
+      :new
+    } else if debut < previous_debut {
+      :rollback
+    } else {
+      :redeploy
+    }
+
+    previous_debut = debut
+    if releases.find(name) is some(release) {
+      deployments.push(Deployment { number: at + 1, release, kind })
+    } else {
+      missing.add(name)
+    }
+  }
+
+  History { deployments, missing: missing.keys() }
+}
+
+// Returns the release that's being served now.
+pub fn History.live(self) -> Size { @deployments[@deployments.size - 1].release }
+
+// Returns the number of the release's latest deployment, or none if it has never been live.
+pub fn History.last_deployment(self, release: Size) -> Size? {
+  @deployments.last_where(deployment => deployment.release == release)?.number
+}
