@@ -1,0 +1,48 @@
+import system { FakeDisk, FileTime }
+
+with Fs, Disk, FileInfo, FileControl = FakeDisk.new()
+
+// Writes a file as a build tool would, with its time flattened.
+fn build(name: Str, text: Str) {
+  folder: Path = "site"
+  path = folder.inside(name) else panic("the test's path is below site")
+  Fs.files["site/{name}"] = copy text.bytes
+  file_details.set_times(path, FileTime.from_seconds(1, 500), FileTime.from_seconds(1))
+}
+
+fn top() -> io.Folder { io.Folder.open_to_read("site") }
+fn listed() -> Listing { listing.list(top(), listing.release_names(top())) }
+
+test "files are told apart by their last byte, and times are cut to seconds" {
+  padding = "x".repeat(200_000)
+  for (name, last) in [("a/x", "1"), ("b/x", "2"), ("c/x", "1")] { build(name, "{padding}{last}") }
+  (files, gaps) = identify(top(), listed())
+  expect files.map(file => (file.content.id, file.time)) == [(0, 1), (1, 1), (0, 1)]
+  expect gaps.is_empty()
+}
+
+test "a file is read only if another could be mistaken for it" {
+  for (name, text) in [("a/x", "1"), ("b/x", "22"), ("b/y", "3"), ("c/x", "44")] {
+    build(name, text)
+  }
+
+  file_details.make_hard_link("site/b/y", "site/c/y")
+  expect find_rivals(listed()) == [false, true, false, true]
+}
+
+test "a file that can't be read is a gap, and is compared with nothing" {
+  for name in ["a/x", "b/x"] { build(name, "1") }
+  file_details.chmod("site/a/x", 0)
+  (files, gaps) = identify(top(), listed())
+  expect files.map(file => file.release) == [1]
+  expect gaps == [Gap { path: "a/x", reason: "access is denied" }]
+}
+
+test "a rewrite after the listing is noticed, though it keeps the size and time" {
+  for name in ["a/x", "b/x"] { build(name, "1") }
+  before = listed()
+  Fs.time += 1_000_000_000
+  io.open_to_write("site/b/x").write_at(0, "2")
+  file_details.set_times("site/b/x", FileTime.from_seconds(1, 500), FileTime.from_seconds(1))
+  expect identify(top(), before).1 == [Gap { path: "b/x", reason: changed_meanwhile }]
+}
