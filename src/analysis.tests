@@ -8,7 +8,7 @@ fn survey_of(files: [File], log: Str) -> Survey {
     addresses: ["/z", "/y", "/x"],
     inode_paths: [],
     files,
-    history: deployments.parse(log, releases),
+    history: deployments.History.of(deployments.logged_names(log), releases),
     gaps: [],
   }
 }

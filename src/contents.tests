@@ -11,7 +11,11 @@ fn build(name: Str, text: Str) {
 }
 
 fn top() -> io.Folder { io.Folder.open_to_read("site") }
-fn listed() -> Listing { listing.list(top(), listing.release_names(top())) }
+
+fn listed() -> Listing {
+  site = listing.Top.open("site")
+  listing.list(site, site.release_names([]))
+}
 
 test "files are told apart by their last byte, and times are cut to seconds" {
   padding = "x".repeat(200_000)

@@ -16,13 +16,17 @@ pub data History {
 
 pub type LogError = empty | live_release_missing(Text)
 
-// Each line names one of `releases`, oldest first. Old releases are routinely deleted, but if the
-// live one isn't there, this is the wrong log or the wrong folder.
-pub fn parse(log: [u8], releases: [Text]) -> History {
-  names = system.decode_file_name(log)
+// Returns the release that each entry of the log names, oldest first.
+pub fn logged_names(log: [u8]) -> List<Text> {
+  system.decode_file_name(log)
     .lines()
     .map(line => Text(line.trim()))
     .filter(name => not name.is_empty() and not name.starts_with("#"))
+}
+
+// Old releases are routinely deleted, but if the live one isn't there, this is the wrong log or the
+// wrong folder.
+pub fn History.of(names: [Text], releases: [Text]) -> History {
   live = names.last() else fail LogError.empty
   if not releases.has(live) { fail LogError.live_release_missing(live) }
 

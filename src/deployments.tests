@@ -1,5 +1,7 @@
 const releases: List<Text> = ["a", "b", "c"]
 
+fn parse(log: [u8], retained: [Text]) -> History { History.of(logged_names(log), retained) }
+
 test "going back is a rollback, and going forward again isn't" {
   history = parse("b\na\nb\na\na\nc\nb", releases)
   expect history.deployments.map(each => each.release) == [1, 0, 1, 0, 0, 2, 1]

@@ -28,6 +28,8 @@ pub data Name { release: Size, address: Size, inode: Size }
 pub data Gap { path: Text, reason: Text }
 
 pub const changed_meanwhile = "it changed during the survey"
+const out_of_reach = "it leads out of the releases folder, or through a folder that's closed to you"
+const endless = "it leads back to a folder above it, so its addresses never end"
 
 pub type Listing {
   pub readonly names: List<Name> = [],
@@ -40,47 +42,86 @@ pub type Listing {
 // Returns the addresses, such as /css/site.css, in the order of their numbers.
 pub fn Listing.addresses(self) -> List<Text> { @address_numbers.keys() }
 
-pub fn release_names(top: io.Folder) -> List<Text> {
-  top.list().filter(entry => entry.stat.kind is :folder).map(entry => entry.name)
+// The folder that holds the releases.
+pub type Top { path: Path, pub readonly folder: io.Folder }
+
+pub fn Top.open(path: Path) -> Top { Top { path, folder: io.Folder.open_to_read(path) } }
+
+// Every folder is a release. A link, such as `current`, is one only if the log names it.
+pub fn Top.release_names(self, logged: [Text]) -> List<Text> {
+  @folder.list()
+    .filter(
+      entry => entry.stat.kind is :folder or (entry.stat.kind is :link and logged.has(entry.name))
+    )
+    .map(entry => entry.name)
 }
 
-// Where the walk is: the address that's served, and the path below the releases folder.
-type Place { release: Size, address: Text, path: Text }
+// Returns where a path leads, as a path below the top that has no links in it.
+fn Top.resolve(self, path: Str) -> Text { file_details.resolve_inside_text(@path, path, :follow) }
 
-fn Place.child(self, name: Str) -> Place {
-  Place { release: @release, address: "{@address}/{name}", path: "{@path}/{name}" }
-}
+// Where the walk is: the address that's served, the path below the top that it's served from, and
+// the folders that the walk went through to get there.
+type Place { release: Size, address: Text, path: Text, above: Frozen<List<Text>> }
 
-pub fn list(top: io.Folder, releases: [Text]) -> Listing {
+pub fn list(top: Top, releases: [Text]) -> Listing {
   var listing = Listing {}
-  for release, path in releases {
-    listing.add_folder(top, Place { release, address: "", path }) catch e {
-      listing.add_gap(path, "{e.reason}")
-    }
+  for release, name in releases {
+    listing.add_release(top, release, name) catch e { listing.add_gap(name, "{e.reason}") }
   }
 
   listing
 }
 
-fn Listing.add_folder(edit self, top: io.Folder, place: Place) {
-  folder = top.subfolder(place.path)
+fn Listing.add_release(edit self, top: Top, release: Size, path: Str) {
+  resolved = top.resolve(path) catch io.Error { reason: :denied, .. } {
+    return @add_gap(path, out_of_reach)
+  }
+
+  @add_folder(top, Place { release, address: "", path: resolved, above: Frozen.of([]) })
+}
+
+fn Listing.add_folder(edit self, top: Top, place: Place) {
+  folder = top.folder.subfolder(place.path)
+  above = Frozen.of(place.above[..] + [place.path])
   for name in folder.list_names() {
-    child = place.child(name)
+    path = if place.path.is_empty() { name } else { "{place.path}/{name}" }
+    child = Place { release: place.release, address: "{place.address}/{name}", path, above }
     @add_entry(top, child, file_details.metadata_in(folder, name)) catch e {
-      @add_gap(child.path, "{e.reason}")
+      @add_gap(path, "{e.reason}")
     }
   }
 }
 
-fn Listing.add_entry(edit self, top: io.Folder, place: Place, found: Metadata?) {
+fn Listing.add_entry(edit self, top: Top, place: Place, found: Metadata?) {
   metadata = found else return @add_gap(place.path, changed_meanwhile)
   match metadata.kind {
     :file => @add_file(place, State.of(metadata))
     :folder => @add_folder(top, place)
-    :link => @add_gap(place.path, "it's a link")
+    :link => @add_link(top, place)
     :unknown => @add_gap(place.path, "the system doesn't say what kind of file it is")
     :pipe | :socket | :char_device | :block_device => {}  // A web server doesn't serve these.
   }
+}
+
+// A server follows a link, and sends the size and time of what it finds.
+fn Listing.add_link(edit self, top: Top, place: Place) {
+  target = top.resolve(place.path) catch e {
+    match e.reason {
+      :missing | :not_folder => return  // There's nothing to serve.
+      :denied => return @add_gap(place.path, out_of_reach)
+      else => fail e
+    }
+  }
+
+  if place.above.any(folder => is_within(folder, target)) { return @add_gap(place.path, endless) }
+  found = file_details.metadata_in(top.folder, target)
+  if found?.kind == :link { return @add_gap(place.path, changed_meanwhile) }
+  @add_entry(top, Place { ..place, path: target }, found)
+}
+
+fn is_within(path: Str, folder: Str) -> Bool {
+  rest = path.strip_prefix(folder) else return false
+  folder.is_empty() or rest.is_empty() or rest.starts_with("/")
 }
 
 fn Listing.add_file(edit self, place: Place, state: State) {

@@ -3,8 +3,8 @@ import system { FakeDisk }
 with Fs, Disk, FileInfo, FileControl = FakeDisk.new()
 
 fn listed() -> Listing {
-  top = io.Folder.open_to_read("site")
-  list(top, release_names(top))
+  top = Top.open("site")
+  list(top, top.release_names([]))
 }
 
 // Describes each name as "release address inode's path".
@@ -32,4 +32,41 @@ test "a folder that can't be listed is a gap, and the walk goes on" {
   file_details.chmod("site/a/private", 0)
   expect listed().lines() == ["0 /z a/z"]
   expect listed().gaps == [Gap { path: "a/private", reason: "access is denied" }]
+}
+
+test "links to files and folders are followed, even into another release" {
+  for path in ["site/a/img/x", "site/b/y"] { Fs.files[path] = [] }
+  file_details.make_symlink("../a/img", "site/b/img")
+  file_details.make_symlink("/here/site/b/y", "site/b/z")
+  file_details.make_symlink("gone", "site/b/dangling")
+  expect listed().lines() == ["0 /img/x a/img/x", "1 /img/x a/img/x", "1 /y b/y", "1 /z b/y"]
+  expect listed().gaps.is_empty()
+}
+
+test "a link that leads out or around is a gap" {
+  for path in ["secret", "site/a/x"] { Fs.files[path] = [] }
+  file_details.make_symlink(".", "site/a/again")
+  file_details.make_symlink("loop", "site/a/loop")
+  file_details.make_symlink("../../secret", "site/a/out")
+  expect listed().lines() == ["0 /x a/x"]
+  expect listed().gaps.map(gap => gap.path) == ["a/again", "a/loop", "a/out"]
+}
+
+test "a link to the top doesn't make the walk endless" {
+  Fs.files["site/a/x"] = []
+  file_details.make_symlink("..", "site/a/up")
+  expect listed().lines() == ["0 /x a/x"]
+  expect listed().gaps == [Gap { path: "a/up", reason: endless }]
+}
+
+test "a link is a release only if the log names it" {
+  Fs.files["site/a/x"] = []
+  file_details.make_symlink("a", "site/b")
+  file_details.make_symlink("a", "site/current")
+  file_details.make_symlink("/", "site/far")
+  top = Top.open("site")
+  releases = top.release_names(["b", "far"])
+  expect releases == ["a", "b", "far"]
+  expect list(top, releases).lines() == ["0 /x a/x", "1 /x a/x"]
+  expect list(top, releases).gaps == [Gap { path: "far", reason: out_of_reach }]
 }

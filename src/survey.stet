@@ -1,5 +1,4 @@
 // Gathers what's on the disk and in the log. This and its two helpers are all that touch the site.
-import io
 import ./contents
 import ./deployments { History }
 import ./listing { Gap }
@@ -16,11 +15,12 @@ pub data Survey {
 }
 
 pub fn gather(folder: Path, log: [u8]) -> Survey {
-  top = io.Folder.open_to_read(folder)
-  releases = listing.release_names(top)
-  history = deployments.parse(log, releases)
+  top = listing.Top.open(folder)
+  logged = deployments.logged_names(log)
+  releases = top.release_names(logged)
+  history = History.of(logged, releases)
   listed = listing.list(top, releases)
-  (files, unread) = contents.identify(top, listed)
+  (files, unread) = contents.identify(top.folder, listed)
   Survey {
     releases,
     addresses: listed.addresses(),
