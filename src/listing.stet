@@ -31,7 +31,18 @@ pub const changed_meanwhile = "it changed during the survey"
 const out_of_reach = "it leads out of the releases folder, or through a folder that's closed to you"
 const endless = "it leads back to a folder above it, so its addresses never end"
 
+// The part of each release that's surveyed.
+pub data Scope {
+  root: Text? = none,        // the folder in each release that's served as /
+  skipped: List<Text> = [],  // addresses that are left out, with all that's below them
+}
+
+fn Scope.skips(self, address: Str) -> Bool {
+  @skipped.any(skipped => is_within(address.trim_prefix("/"), skipped.trim_chars("/")))
+}
+
 pub type Listing {
+  scope: Scope,
   pub readonly names: List<Name> = [],
   pub readonly inodes: List<Inode> = [],
   pub readonly gaps: List<Gap> = [],
@@ -63,10 +74,11 @@ fn Top.resolve(self, path: Str) -> Text { file_details.resolve_inside_text(@path
 // the folders that the walk went through to get there.
 type Place { release: Size, address: Text, path: Text, above: Frozen<List<Text>> }
 
-pub fn list(top: Top, releases: [Text]) -> Listing {
-  var listing = Listing {}
+pub fn list(top: Top, releases: [Text], scope: Scope = Scope {}) -> Listing {
+  var listing = Listing { scope }
   for release, name in releases {
-    listing.add_release(top, release, name) catch e { listing.add_gap(name, "{e.reason}") }
+    path = if scope.root is some(root) { "{name}/{root}" } else { name }
+    listing.add_release(top, release, path) catch e { listing.add_gap(path, "{e.reason}") }
   }
 
   listing
@@ -86,6 +98,7 @@ fn Listing.add_folder(edit self, top: Top, place: Place) {
   for name in folder.list_names() {
     path = if place.path.is_empty() { name } else { "{place.path}/{name}" }
     child = Place { release: place.release, address: "{place.address}/{name}", path, above }
+    if @scope.skips(child.address) { continue }
     @add_entry(top, child, file_details.metadata_in(folder, name)) catch e {
       @add_gap(path, "{e.reason}")
     }

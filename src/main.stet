@@ -6,6 +6,7 @@ import io
 import system
 import ./analysis
 import ./deployments
+import ./listing { Scope }
 import ./report
 import ./survey
 
@@ -15,11 +16,21 @@ import ./survey
 data Options {
   releases: cli.File,   // the folder that has a folder for each release
   log: cli.FileOrDash,  // the deployments, oldest first, with a release's name on each line
+  root: Text?,          // the folder inside each release that the server serves, such as public
+  skip: List<Text>,     // leave out an address and all that's below it, such as /uploads
   now: Moment?,         // count new times back from this one, and not from the clock's
   all: Bool,            // list every entry in the report, and not just the first ten of each kind
 }
+  where @skip.all(address => not address.trim_chars("/").is_empty()),
+    "--skip would leave out the whole site"
 
-Options is cli.Cli { releases as "RELEASES", log as "LOG", now as "--now TIME" }
+Options is cli.Cli {
+  releases as "RELEASES",
+  log as "LOG",
+  root as "--root FOLDER",
+  skip as "--skip ADDRESS",
+  now as "--now TIME"
+}
 
 table Status | exit_code: u8 {
   clean      | 0
@@ -30,7 +41,8 @@ table Status | exit_code: u8 {
 
 fn run(options: Options) -> Status {
   log = io.reader_or_stdin(options.log.path()).read_all()
-  surveyed = survey.gather(options.releases.path(), log)
+  scope = Scope { root: options.root, skipped: options.skip }
+  surveyed = survey.gather(options.releases.path(), log, scope)
   analyzed = analysis.analyze(surveyed, (options.now else Clock.now()).seconds())
   io.with_stdout(print => print(report.text(surveyed, analyzed, options.all)))
   if not surveyed.gaps.is_empty() { return :incomplete }

@@ -125,3 +125,21 @@ test "a wrong folder or log is refused" with scenarios {
       == CommandResult { exit_code: 2, stderr: "unchanged: the log has no deployments\n" }
   })
 }
+
+test "--root and --skip choose what's surveyed" with scenarios {
+  with_tool(() => {
+    for name in ["build.log", "public/up/x", "public/upper"] {
+      build("a/{name}", "1", 1)
+      build("b/{name}", "2", 1)
+    }
+
+    file_details.make_symlink("/srv/shared", "site/b/public/media")
+    result = survey_with("--root public/ --skip /up/ --skip media", "a\nb")
+    expect result.exit_code == 1
+    expect result.stdout.contains("1 collision\n  /upper: 1 byte")
+
+    // Neither can make an empty survey look like a clean one.
+    expect survey_with("--root pubilc", "a\nb").exit_code == 3
+    expect survey_with("--skip /", "a\nb").exit_code == 2
+  })
+}

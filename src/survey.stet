@@ -1,7 +1,7 @@
 // Gathers what's on the disk and in the log. This and its two helpers are all that touch the site.
 import ./contents
 import ./deployments { History }
-import ./listing { Gap }
+import ./listing { Gap, Scope }
 import ./site { File }
 
 // The numbers in a File are positions in `releases`, `addresses` and `inode_paths`.
@@ -14,12 +14,12 @@ pub data Survey {
   gaps: List<Gap>,
 }
 
-pub fn gather(folder: Path, log: [u8]) -> Survey {
+pub fn gather(folder: Path, log: [u8], scope: Scope) -> Survey {
   top = listing.Top.open(folder)
   logged = deployments.logged_names(log)
   releases = top.release_names(logged)
   history = History.of(logged, releases)
-  listed = listing.list(top, releases)
+  listed = listing.list(top, releases, scope)
   (files, unread) = contents.identify(top.folder, listed)
   Survey {
     releases,
