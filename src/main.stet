@@ -6,20 +6,22 @@ import io
 import system
 import ./analysis
 import ./deployments
-import ./listing { Scope }
+import ./listing { Gap, Scope }
 import ./report
+import ./script
 import ./survey
 
 // Finds files whose size and time would make a browser keep the wrong version, or download the
 // same one again, and proposes times that fix both. Exits with 0 if nothing needs to change, 1 if
 // something does, 2 if it couldn't run, and 3 if the survey is incomplete.
 data Options {
-  releases: cli.File,   // the folder that has a folder for each release
+  releases: cli.File,  // the folder that has a folder for each release
   log: cli.FileOrDash,  // the deployments, oldest first, with a release's name on each line
-  root: Text?,          // the folder inside each release that the server serves, such as public
-  skip: List<Text>,     // leave out an address and all that's below it, such as /uploads
-  now: Moment?,         // count new times back from this one, and not from the clock's
-  all: Bool,            // list every entry in the report, and not just the first ten of each kind
+  root: Text?,  // the folder inside each release that the server serves, such as public
+  skip: List<Text>,  // leave out an address and all that's below it, such as /uploads
+  now: Moment?,  // count new times back from this one, and not from the clock's
+  format: Format = :report,  // print a report, or a shell script that sets the proposed times
+  all: Bool,  // list every entry in the report, and not just the first ten of each kind
 }
   where @skip.all(address => not address.trim_chars("/").is_empty()),
     "--skip would leave out the whole site"
@@ -30,7 +32,11 @@ Options is cli.Cli {
   root as "--root FOLDER",
   skip as "--skip ADDRESS",
   now as "--now TIME"
+
+  format as "--format"
 }
+
+type Format = report | script
 
 table Status | exit_code: u8 {
   clean      | 0
@@ -44,7 +50,16 @@ fn run(options: Options) -> Status {
   scope = Scope { root: options.root, skipped: options.skip }
   surveyed = survey.gather(options.releases.path(), log, scope)
   analyzed = analysis.analyze(surveyed, (options.now else Clock.now()).seconds())
-  io.with_stdout(print => print(report.text(surveyed, analyzed, options.all)))
+  output = match options.format {
+    :report => report.text(surveyed, analyzed, options.all).into_bytes()
+    :script => {
+      // A time that's safe among the files that were seen may collide with one that wasn't.
+      if surveyed.gaps.first() is some(gap) { fail gap }
+      script.write(analyzed.changes, surveyed.inode_paths)
+    }
+  }
+
+  io.with_stdout(print => print(output))
   if not surveyed.gaps.is_empty() { return :incomplete }
   if analyzed.is_clean() { :clean } else { :findings }
 }
@@ -56,12 +71,16 @@ fn complain(status: Status, message: Str) -> u8 {
 fn main() -> u8 {
   options = cli.read<Options>("unchanged") catch e { return cli.report(e) }
   status = run(options) catch e {
-    return complain(:failed, match e {
-      io.Error(failure) => "{failure}"
-      deployments.LogError(:empty) => "the log has no deployments"
-      deployments.LogError(:live_release_missing(name)) =>
-        "the log ends with {name}, which isn't a release in {options.releases.text()}"
-    })
+    return match e {
+      io.Error(failure) => complain(:failed, "{failure}")
+      deployments.LogError(:empty) => complain(:failed, "the log has no deployments")
+      deployments.LogError(:live_release_missing(name)) => complain(
+        :failed,
+        "the log ends with {name}, which isn't a release in {options.releases.text()}",
+      )
+      Gap(gap) =>
+        complain(:incomplete, "no script, as the survey is incomplete: {gap.path}: {gap.reason}")
+    }
   }
 
   status.exit_code

@@ -98,6 +98,9 @@ test "a healthy site exits with 0, and one with a gap never does" with scenarios
     expect result.exit_code == 3
     expect result.stdout.contains("INCOMPLETE: 1 path")
       and result.stdout.contains("a/x: access is denied")
+
+    stderr = "unchanged: no script, as the survey is incomplete: a/x: access is denied\n"
+    expect survey_with("--format script", "a\nb") == CommandResult { exit_code: 3, stderr }
   })
 }
 

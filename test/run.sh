@@ -32,6 +32,32 @@ expect_text out 'Changed but looks unchanged: 1 collision'
 touch -d @1001 site/b/x
 expect_exit 0 "$PROGRAM" site log
 
+# The script has to work on any name, and through both kinds of link.
+for name in "it's \$(touch planted)" -n "$(printf 'line\nbreak')" "$(printf 'caf\351')"; do
+  echo one > "site/a/$name"
+  echo two > "site/b/$name"
+  touch -d @1 "site/a/$name" "site/b/$name"
+done
+ln site/a/-n site/b/hard
+ln -s ../a/-n site/a/soft
+ln -s "$PWD/site/b/-n" site/b/soft
+ln -s "$PWD/site/b" site/current
+
+snapshot() { ls -lRci --full-time site; }
+snapshot > before
+expect_exit 1 "$PROGRAM" site log
+expect_text out 'Changed but looks unchanged: 5 collisions'
+expect_exit 1 "$PROGRAM" site log --format script
+snapshot | cmp - before
+
+sh out site
+test ! -e site/planted
+expect_exit 0 "$PROGRAM" site log
+
+ln -s "$PWD/log" site/a/outside
+expect_exit 3 "$PROGRAM" site log
+expect_text out 'a/outside: it leads out of the releases folder'
+
 expect_exit 2 "$PROGRAM" missing log
 expect_text err 'no such file or folder'
 
