@@ -20,7 +20,7 @@ pub data Analysis {
   changes: List<Change>,  // by address, and then by release
 }
 
-pub fn analyze(surveyed: Survey, now: Time) -> Analysis {
+pub fn analyze(surveyed: Survey, now: Time, retired: [Time] = []) -> Analysis {
   deployed = surveyed.history.deployments
   replayed = replay.replay(surveyed.files, deployed)
 
@@ -43,14 +43,14 @@ pub fn analyze(surveyed: Survey, now: Time) -> Analysis {
     churn => (-churn.waste.regular, -churn.waste.most, surveyed.addresses[churn.address][..])
   )
 
-  Analysis { collisions, churns, replay: replayed, changes: changes_for(surveyed, now) }
+  Analysis { collisions, churns, replay: replayed, changes: changes_for(surveyed, now, retired) }
 }
 
 pub fn Analysis.is_clean(self) -> Bool {
   @collisions.is_empty() and @churns.is_empty() and @changes.is_empty()
 }
 
-fn changes_for(surveyed: Survey, now: Time) -> List<Change> {
+fn changes_for(surveyed: Survey, now: Time, retired: [Time]) -> List<Change> {
   // The times that were served most recently are the ones that most browsers hold, so the proposal
   // prefers them. Releases that have never been live come last.
   recency = List.filled_by(
@@ -61,7 +61,7 @@ fn changes_for(surveyed: Survey, now: Time) -> List<Change> {
   files.sort_by_int(file => -recency[file.release])
 
   var changes = List<Change>()
-  for at, time in proposal.propose(files, now) {
+  for at, time in proposal.propose(files, now, retired) {
     if time != files[at].time { changes.push(Change { file: files[at], to: time }) }
   }
 

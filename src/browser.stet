@@ -54,8 +54,14 @@ spec fn is_harmless(served: [File]) -> Bool {
 
 // With the proposed times, a reader may see an address's releases in any order, and skip or repeat
 // any of them. They never keep the wrong version, or download the one that they hold.
-pub proof fn proposed_times_harm_no_reader(files: [File], now: Int, served: [File], address: Size) {
-  claim if is_drawn_from(served, files, proposal.propose(files, now), address) {
+pub proof fn proposed_times_harm_no_reader(
+  files: [File],
+  now: Int,
+  retired: [Int],
+  served: [File],
+  address: Size,
+) {
+  claim if is_drawn_from(served, files, proposal.propose(files, now, retired), address) {
     every each in visit(served) { each != :stale and each != :needless }
   }
 }

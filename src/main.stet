@@ -19,6 +19,7 @@ data Options {
   log: cli.FileOrDash,  // the deployments, oldest first, with a release's name on each line
   root: Text?,  // the folder inside each release that the server serves, such as public
   skip: List<Text>,  // leave out an address and all that's below it, such as /uploads
+  retire: List<Moment>,  // let no file keep this time, such as the one that the build gives to all
   now: Moment?,  // count new times back from this one, and not from the clock's
   format: Format = :report,  // print a report, or a shell script that sets the proposed times
   all: Bool,  // list every entry in the report, and not just the first ten of each kind
@@ -31,6 +32,7 @@ Options is cli.Cli {
   log as "LOG",
   root as "--root FOLDER",
   skip as "--skip ADDRESS",
+  retire as "--retire TIME",
   now as "--now TIME"
 
   format as "--format"
@@ -49,7 +51,8 @@ fn run(options: Options) -> Status {
   log = io.reader_or_stdin(options.log.path()).read_all()
   scope = Scope { root: options.root, skipped: options.skip }
   surveyed = survey.gather(options.releases.path(), log, scope)
-  analyzed = analysis.analyze(surveyed, (options.now else Clock.now()).seconds())
+  now = (options.now else Clock.now()).seconds()
+  analyzed = analysis.analyze(surveyed, now, options.retire.map(time => time.seconds()))
   output = match options.format {
     :report => report.text(surveyed, analyzed, options.all).into_bytes()
     :script => {

@@ -80,6 +80,8 @@ test "the report on a site with every kind of finding" with scenarios {
       /img/logo.png in r3: 1970-01-01T00:03:00Z -> 1970-01-01T00:02:00Z
       /index.html in r1: 1970-01-01T00:01:00Z -> 1970-01-01T00:03:00Z
       Readers will download 1 live file once more.
+      Browsers remember old times. If the build keeps using this one, give later surveys
+      --retire 1970-01-01T00:00:01Z
 
     """
   with_tool(() => {
@@ -144,5 +146,21 @@ test "--root and --skip choose what's surveyed" with scenarios {
     // Neither can make an empty survey look like a clean one.
     expect survey_with("--root pubilc", "a\nb").exit_code == 3
     expect survey_with("--skip /", "a\nb").exit_code == 2
+  })
+}
+
+test "--retire keeps a new build from reviving a time that was fixed" with scenarios {
+  with_tool(() => {
+    // Both of these had time 1 until the last fix, and some browsers still hold them that way.
+    build("a/x", "1", 500)
+    build("b/x", "2", 501)
+    build("c/x", "3", 1)
+    expect survey_with("", "a\nb").exit_code == 0
+
+    result = survey_with("--retire 1970-01-01T00:00:01Z", "a\nb")
+    expect result.exit_code == 1
+    expect result.stdout.ends_with(
+      "1 file to change\n  /x in c: 1970-01-01T00:00:01Z -> 2027-01-01T00:00:00Z\n"
+    )
   })
 }

@@ -13,7 +13,8 @@ type GroupKey = (Size, Content)
 
 // Returns a time for each file. `files` comes in order of preference: a version keeps the time of
 // its first file whose time is safe. If none is, it gets the latest safe time up to `now`.
-pub fn propose(files: [File], now: Time) -> List<Time> {
+// `retired` has times that browsers may hold for contents that the releases no longer show.
+pub fn propose(files: [File], now: Time, retired: [Time] = []) -> List<Time> {
   claim result.size == files.size
 
   // Different contents at one address never have the same size and time.
@@ -40,14 +41,21 @@ pub fn propose(files: [File], now: Time) -> List<Time> {
     }
   }
 
+  claim every time in result { not retired.has(time) }
+
   // A site with nothing wrong is left alone.
-  claim if is_healthy(files) {
+  claim if is_healthy(files) and (every file in files { not retired.has(file.time) }) {
     every i in 0..files.size { result[i] == files[i].time }
   }
 
   ties = tie_inodes(files)
   var ledger = ledger_of(files)
-  times = choose_times(edit ledger, files.group_by(file => (ties[file.inode], file.content)), now)
+  times = choose_times(
+    edit ledger,
+    files.group_by(file => (ties[file.inode], file.content)),
+    now,
+    retired,
+  )
   files.map(file => times[(ties[file.inode], file.content)])
 }
 
@@ -111,6 +119,7 @@ fn choose_times(
   edit ledger: Ledger,
   groups: Map<GroupKey, List<File>>,
   now: Time,
+  retired: [Time],
 ) -> Map<GroupKey, Time> {
   proved require every key, group in groups {
     every file in group { file.content == key.1 }
@@ -118,11 +127,13 @@ fn choose_times(
 
   claim extends(ledger, old ledger)
   claim every key, group in groups {
-    result.has(key) and every file in group { owns_stamp(ledger, file.at(result[key])) }
+    result.has(key)
+      and not retired.has(result[key])
+      and every file in group { owns_stamp(ledger, file.at(result[key])) }
   }
 
   claim every key, group in groups {
-    if is_settled(old ledger, group) { result[key] == group[0].time }
+    if is_settled(old ledger, retired, group) { result[key] == group[0].time }
   }
 
   var times = Map<GroupKey, Time>()
@@ -130,14 +141,18 @@ fn choose_times(
     invariant extends(ledger, old ledger)
     invariant every done, members in groups {
       _rest.has(done)
-        or (times.has(done) and every file in members { owns_stamp(ledger, file.at(times[done])) })
+        or (times.has(done)
+          and not retired.has(times[done])
+          and every file in members { owns_stamp(ledger, file.at(times[done])) })
     }
 
     invariant every done, members in groups {
-      if not _rest.has(done) and is_settled(old ledger, members) { times[done] == members[0].time }
+      if not _rest.has(done) and is_settled(old ledger, retired, members) {
+        times[done] == members[0].time
+      }
     }
 
-    time = safe_time(ledger, group, now)
+    time = safe_time(ledger, retired, group, now)
     reserve(edit ledger, group, time)
     times[key] = time
   }
@@ -149,8 +164,10 @@ spec fn owns_stamp(ledger: Ledger, file: File) -> Bool {
   ledger.get(file.stamp()) == :only(file.content)
 }
 
-spec fn is_settled(ledger: Ledger, group: [File]) -> Bool {
-  group.size > 0 and every file in group { file.time == group[0].time and owns_stamp(ledger, file) }
+spec fn is_settled(ledger: Ledger, retired: [Time], group: [File]) -> Bool {
+  group.size > 0
+    and not retired.has(group[0].time)
+    and every file in group { file.time == group[0].time and owns_stamp(ledger, file) }
 }
 
 spec fn extends(later: Ledger, earlier: Ledger) -> Bool {
@@ -197,21 +214,21 @@ fn is_safe(ledger: Ledger, file: File) -> Bool {
   holder == :only(file.content)
 }
 
-fn suits(ledger: Ledger, group: [File], time: Time) -> Bool {
-  group.all(file => is_safe(ledger, file.at(time)))
+fn suits(ledger: Ledger, retired: [Time], group: [File], time: Time) -> Bool {
+  not retired.has(time) and group.all(file => is_safe(ledger, file.at(time)))
 }
 
-fn safe_time(ledger: Ledger, group: [File], now: Time) -> Time {
-  claim suits(ledger, group, result)
-  claim if is_settled(ledger, group) { result == group[0].time }
+fn safe_time(ledger: Ledger, retired: [Time], group: [File], now: Time) -> Time {
+  claim suits(ledger, retired, group, result)
+  claim if is_settled(ledger, retired, group) { result == group[0].time }
 
   for file in group {
-    if suits(ledger, group, file.time) { return file.time }
+    if suits(ledger, retired, group, file.time) { return file.time }
   }
 
   // A new time is near the present, so that it's unlike those of releases that have been deleted.
   // It counts backward, because servers don't send a Last-Modified that's in the future.
   var time = now
-  while not suits(ledger, group, time) { time -= 1 }
+  while not suits(ledger, retired, group, time) { time -= 1 }
   time
 }

@@ -27,6 +27,11 @@ test "a link carries a new time to another address, and to the copies there" {
   expect propose(files, 100) == [99, 100, 99, 99, 100, 1]
 }
 
+test "a retired time is neither kept nor given out" {
+  expect propose([sample(0, "a", 1), sample(1, "a", 5), sample(2, "b", 1)], 100, [1, 100])
+    == [5, 5, 99]
+}
+
 test "no files need no times" { expect propose([], 100).is_empty() }
 
 test "a second survey finds nothing, and proposes nothing" (picks: List<Pick>, now: Few) {

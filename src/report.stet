@@ -21,6 +21,7 @@ pub fn text(surveyed: Survey, analyzed: Analysis, shows_all: Bool) -> Text {
   writer.churns(analyzed.churns)
   writer.replay(analyzed.replay)
   writer.changes(analyzed.changes)
+  writer.retirement(analyzed.collisions)
   writer.out
 }
 
@@ -145,6 +146,14 @@ fn Writer.changes(edit self, changes: [Change]) {
   if live > 0 {
     @line("  Readers will download {count(live, "live file")} once more.")
   }
+}
+
+// Once the proposal is applied, nothing on the disk shows that a flattened time was ever in use.
+fn Writer.retirement(edit self, collisions: [Collision]) {
+  by_time = collisions.group_by(collision => collision.versions[0][0].time).entry_list()
+  commonest = by_time.max_by(entry => entry.value.size) else return
+  @line("  Browsers remember old times. If the build keeps using this one, give later surveys")
+  @line("  --retire {show_time(commonest.key)}")
 }
 
 fn Writer.release_list(self, files: [File]) -> Text {
