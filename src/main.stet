@@ -6,6 +6,7 @@ import io
 import system
 import ./analysis
 import ./deployments
+import ./json_report
 import ./listing { Gap, Scope }
 import ./report
 import ./script
@@ -21,7 +22,7 @@ data Options {
   skip: List<Text>,  // leave out an address and all that's below it, such as /uploads
   retire: List<Moment>,  // let no file keep this time, such as the one that the build gives to all
   now: Moment?,  // count new times back from this one, and not from the clock's
-  format: Format = :report,  // print a report, or a shell script that sets the proposed times
+  format: Format = :report,  // print a report, JSON, or a shell script that sets the proposed times
   all: Bool,  // list every entry in the report, and not just the first ten of each kind
 }
   where @skip.all(address => not address.trim_chars("/").is_empty()),
@@ -38,7 +39,7 @@ Options is cli.Cli {
   format as "--format"
 }
 
-type Format = report | script
+type Format = report | json | script
 
 table Status | exit_code: u8 {
   clean      | 0
@@ -55,6 +56,7 @@ fn run(options: Options) -> Status {
   analyzed = analysis.analyze(surveyed, now, options.retire.map(time => time.seconds()))
   output = match options.format {
     :report => report.text(surveyed, analyzed, options.all).into_bytes()
+    :json => json_report.text(surveyed, analyzed).into_bytes()
     :script => {
       // A time that's safe among the files that were seen may collide with one that wasn't.
       if surveyed.gaps.first() is some(gap) { fail gap }

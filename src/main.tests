@@ -164,3 +164,32 @@ test "--retire keeps a new build from reviving a time that was fixed" with scena
     )
   })
 }
+
+test "the JSON report" with scenarios {
+  expected = [
+    `{"releases":["a","b"],"live":"b","not_retained":["old"],"gaps":[],`,
+    `"collisions":[{"address":"/x","size":1,"time":1,"versions":[["a"],["b"]]}],`,
+    `"churn":[{"address":"/y","wasted_bytes":2,"most_wasted_bytes":2,`,
+    `"versions":[{"size":2,"times":{"a":5,"b":6}}]}],"replay":[`,
+    `{"number":2,"release":"a","kind":"new","downloads":2,"needless":0,"wasted_bytes":0,"stale":0},`,
+    `{"number":3,"release":"b","kind":"new","downloads":1,"needless":1,"wasted_bytes":2,"stale":1}],`,
+    `"wasted_bytes":2,"most_wasted_bytes":2,"changes":[`,
+    `{"address":"/x","release":"a","from":1,"to":1798761599},`,
+    `{"address":"/x","release":"b","from":1,"to":1798761600},`,
+    `{"address":"/y","release":"a","from":5,"to":6}]}`,
+    "\n",
+  ].join("")
+  with_tool(() => {
+    for (name, text, seconds) in [
+      ("a/x", "1", 1),
+      ("b/x", "2", 1),
+      ("a/y", "yy", 5),
+      ("b/y", "yy", 6),
+    ] {
+      build(name, text, seconds)
+    }
+
+    expect survey_with("--format json", "old\na\nb")
+      == CommandResult { exit_code: 1, stdout: expected }
+  })
+}
