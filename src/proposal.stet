@@ -222,8 +222,13 @@ fn safe_time(ledger: Ledger, retired: [Time], group: [File], now: Time) -> Time 
   claim suits(ledger, retired, group, result)
   claim if is_settled(ledger, retired, group) { result == group[0].time }
 
-  for file in group {
-    if suits(ledger, retired, group, file.time) { return file.time }
+  // One inode can have thousands of names, so each time is tried only once.
+  var tried = Set<Time>()
+  for at, file in group {
+    invariant if is_settled(ledger, retired, group) { at == 0 and tried.is_empty() }
+
+    if not tried.has(file.time) and suits(ledger, retired, group, file.time) { return file.time }
+    tried.add(file.time)
   }
 
   // A new time is near the present, so that it's unlike those of releases that have been deleted.

@@ -32,6 +32,12 @@ test "a retired time is neither kept nor given out" {
     == [5, 5, 99]
 }
 
+test "an inode with very many names is quick, when only the last of them collides" {
+  var files = List.filled_by(50_000, address => sample(0, "a", 1, address, inode: 0))
+  files.push(sample(1, "b", 1, address: 49_999, inode: 1))
+  expect propose(files, 100) == List.filled(50_000, 100) + [99]
+}
+
 test "no files need no times" { expect propose([], 100).is_empty() }
 
 test "a second survey finds nothing, and proposes nothing" (picks: List<Pick>, now: Few) {
