@@ -70,6 +70,12 @@ pub fn Top.release_names(self, logged: [Text]) -> List<Text> {
 // Returns where a path leads, as a path below the top that has no links in it.
 fn Top.resolve(self, path: Str) -> Text { file_details.resolve_inside_text(@path, path, :follow) }
 
+// `resolve` reports some disk errors as a missing target, so this asks the kernel directly.
+fn Top.leads_nowhere(self, path: Str) -> Bool {
+  link = @path.inside(path) else panic("a path from the walk is below the top")
+  file_details.metadata(link, follow: true) is none
+}
+
 // Where the walk is: the address that's served, the path below the top that it's served from, and
 // the folders that the walk went through to get there.
 type Place { release: Size, address: Text, path: Text, above: Frozen<List<Text>> }
@@ -120,7 +126,10 @@ fn Listing.add_entry(edit self, top: Top, place: Place, found: Metadata?) {
 fn Listing.add_link(edit self, top: Top, place: Place) {
   target = top.resolve(place.path) catch e {
     match e.reason {
-      :missing | :not_folder => return  // There's nothing to serve.
+      :missing | :not_folder => {
+        if top.leads_nowhere(place.path) { return }
+        return @add_gap(place.path, "it couldn't be followed")
+      }
       :denied => return @add_gap(place.path, out_of_reach)
       else => fail e
     }

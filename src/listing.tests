@@ -39,6 +39,7 @@ test "links to files and folders are followed, even into another release" {
   file_details.make_symlink("../a/img", "site/b/img")
   file_details.make_symlink("/here/site/b/y", "site/b/z")
   file_details.make_symlink("gone", "site/b/dangling")
+  file_details.make_symlink("y/gone", "site/b/below_a_file")
   expect listed().lines() == ["0 /img/x a/img/x", "1 /img/x a/img/x", "1 /y b/y", "1 /z b/y"]
   expect listed().gaps.is_empty()
 }

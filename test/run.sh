@@ -42,6 +42,7 @@ ln site/a/-n site/b/hard
 ln -s ../a/-n site/a/soft
 ln -s "$PWD/site/b/-n" site/b/soft
 ln -s "$PWD/site/b" site/current
+ln -s gone "site/b/$(printf 'dangling\351')"
 
 snapshot() { ls -lRci --full-time site; }
 snapshot > before
