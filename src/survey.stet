@@ -17,7 +17,9 @@ pub data Survey {
 pub fn gather(folder: Path, log: [u8], scope: Scope) -> Survey {
   top = listing.Top.open(folder)
   logged = deployments.logged_names(log)
-  releases = top.release_names(logged)
+
+  // Reports list releases in this order: as they first went live, and then the rest by name.
+  releases = top.release_names(logged).sorted_by(name => logged.find(name) else logged.size)
   history = History.of(logged, releases)
   listed = listing.list(top, releases, scope)
   (files, unread) = contents.identify(top.folder, listed)

@@ -21,3 +21,8 @@ test "whichever call to the disk fails, the survey is right or says that it isn'
   expect surveyed == whole or not surveyed.gaps.is_empty()
   if failing_call == 150 { expect not Fs.failing_calls.is_empty() }  // Every call has had its turn.
 }
+
+test "releases come in the order that they first went live" {
+  for release in ["a", "r10", "r9"] { Fs.files["site/{release}/x"] = [] }
+  expect gather("site", "r9\nr10\nr9", Scope {}).releases == ["r9", "r10", "a"]
+}
