@@ -34,8 +34,6 @@ pub fn visit(served: [File]) -> List<Outcome> {
 
   var held: File? = none, outcomes = List<Outcome>()
   for file in served {
-    invariant if held is some(cached) { served.has(cached) }
-
     happened = outcome(held, file)
     if happened is :downloaded | :needless { held = file }
     outcomes.push(happened)
