@@ -34,8 +34,7 @@ Options is cli.Cli {
   root as "--root FOLDER",
   skip as "--skip ADDRESS",
   retire as "--retire TIME",
-  now as "--now TIME"
-
+  now as "--now TIME",
   format as "--format"
 }
 

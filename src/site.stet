@@ -18,7 +18,12 @@ pub fn File.stamp(self) -> Stamp {
 }
 
 // The same file with another time.
-pub fn File.at(self, time: Time) -> File { File { ..self, time } }
+pub fn File.at(self, time: Time) -> File {
+  // The proposal's claims use this, so it's pinned down too.
+  claim result.time == time and result.address == @address and result.content == @content
+
+  File { ..self, time }
+}
 
 // A browser that holds one of these files is told that the other is unchanged, which it isn't.
 pub spec fn collide(a: File, b: File) -> Bool {
