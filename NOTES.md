@@ -14,3 +14,15 @@
 5. I can really set the proposed times: names that are links to one file get one time. And a site with nothing wrong is left alone.
 6. A survey that couldn't see everything never passes for a complete one.
 7. The survey changes none of my files.
+
+## Other rules that a user would notice
+- Every folder directly in RELEASES is a release, and is compared even if it was never deployed. A link there, such as `current`, is a release only if the log names it.
+- An address is a regular file's path below the release's root. Pipes, sockets, devices and dangling links have none.
+- Links are followed to where they lead today. One that leaves RELEASES, loops or leads to a folder above itself makes the survey incomplete, and so does a release that lacks the `--root` folder.
+- The log's blank lines, lines that start with `#`, and spaces around a name are ignored. A name that isn't retained is listed, and its deployment is left out of the replay. If the log is empty or its last name isn't retained, the program refuses to run.
+- A deployment is a rollback if its release first went live before the one that it replaces. Any other return is a redeploy.
+- A browser holds one version of an address, and keeps it while the address is gone. So going back to an older version is a needed download, unless the reader never got the newer one.
+- Wasted bytes are the files' sizes on disk, without compression or headers.
+- A version keeps the safe time that was live most recently. If it has none, it gets the latest free second up to now, with the more recently live version first. A time that hid a change is taken from every version that had it.
+- A change to a hard-linked file reaches all of its names, including any that weren't surveyed.
+- In JSON, a name's byte that isn't UTF-8 appears as the character U+10FE00 plus that byte. In the report it's U+FFFD, as is a control character.
