@@ -147,6 +147,13 @@ fn is_within(path: Str, folder: Str) -> Bool {
 }
 
 fn Listing.add_file(edit self, place: Place, state: State) {
+  // A file is never dropped, nor taken for one that has another device, number, size or time.
+  claim @gaps.size > old @gaps.size
+    or (@names.size > old @names.size
+      and @names.last() is some(name)
+      and name.release == place.release
+      and @inodes.get(name.inode)?.state == state)
+
   inode = @inode_numbers.get_or_insert((state.device, state.number), @inodes.size)
   if inode == @inodes.size { @inodes.push(Inode { path: place.path, state }) }
 

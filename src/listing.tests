@@ -71,3 +71,42 @@ test "a link is a release only if the log names it" {
   expect list(top, releases).lines() == ["0 /x a/x", "1 /x a/x"]
   expect list(top, releases).gaps == [Gap { path: "far", reason: out_of_reach }]
 }
+
+// Lists a/x as it is, and then b/x, of which the disk says whatever `describe` makes of a/x.
+fn listed_with(describe: fn(Metadata) -> Metadata?) -> Listing {
+  Fs.files["site/a/x"] = []
+  top = Top.open("site")
+  first = file_details.metadata_in(top.folder, "a/x") else panic("a/x was just made")
+  var listing = list(top, ["a"])
+  place = Place { release: 1, address: "/x", path: "b/x", above: Frozen.of([]) }
+  listing.add_entry(top, place, describe(first))
+  listing
+}
+
+test "a file that's gone by the time it's looked up is a gap" {
+  expect listed_with(_ => none).gaps == [Gap { path: "b/x", reason: changed_meanwhile }]
+}
+
+test "a file of no known kind is a gap" {
+  listing = listed_with(first => Metadata { ..first, kind: :unknown })
+  expect listing.gaps.map(gap => gap.path) == ["b/x"]
+}
+
+test "an inode that isn't as it was first seen is a gap" {
+  later = FileTime.from_seconds(2_000_000_000)
+  listing = listed_with(
+    first => each(
+      Metadata { ..first, size: 1 },
+      Metadata { ..first, modified: later },
+      Metadata { ..first, changed: later },
+    )
+  )
+
+  expect listing.lines() == ["0 /x a/x"]
+  expect listing.gaps == [Gap { path: "b/x", reason: changed_meanwhile }]
+}
+
+test "files on two disks are two files, though they have one number" {
+  listing = listed_with(first => Metadata { ..first, device: first.device + 1 })
+  expect listing.lines() == ["0 /x a/x", "1 /x b/x"] and listing.gaps.is_empty()
+}
