@@ -70,10 +70,12 @@ pub fn Top.release_names(self, logged: [Text]) -> List<Text> {
 // Returns where a path leads, as a path below the top that has no links in it.
 fn Top.resolve(self, path: Str) -> Text { file_details.resolve_inside_text(@path, path, :follow) }
 
-// `resolve` reports some disk errors as a missing target, so this asks the kernel directly.
+// `resolve` reports some disk errors as a missing target, so this asks the kernel directly. A link
+// that has itself gone isn't a dangling one: it may have been renamed, and still be served.
 fn Top.leads_nowhere(self, path: Str) -> Bool {
   link = @path.inside(path) else panic("a path from the walk is below the top")
   file_details.metadata(link, follow: true) is none
+    and file_details.metadata_in(@folder, path)?.kind == :link
 }
 
 // Where the walk is: the address that's served, the path below the top that it's served from, and

@@ -26,3 +26,37 @@ test "releases come in the order that they first went live" {
   for release in ["a", "r10", "r9"] { Fs.files["site/{release}/x"] = [] }
   expect gather("site", "r9\nr10\nr9", Scope {}).releases == ["r9", "r10", "a"]
 }
+
+// Renames something just before one of the survey's lookups, as a deployment or a cleanup might.
+locked type Meddler { from: Path, to: Path, lookups_left: Int }
+
+Meddler is FileInfo {
+  fn stat(edit self, at: system.At, follow: Bool) -> FileInfo.stat {
+    if @lookups_left == 0 { _ = Fs.rename(:path(@from), :path(@to)) }
+    @lookups_left -= 1
+    FileInfo.stat(at, follow)
+  }
+
+  forward stat_of, id_of, open_parent, read_folder, read_names, read_link_in, disk_space
+  forward get_attribute, read_attributes, check_access, has_writer_in, real_path_of
+  forward take_cause, forget_causes, are_new_files_private
+}
+
+test "if the site changes midway, the survey is of the site before or after, or says that it isn't" {
+  build_site()
+  Fs.files["site/next/y"] = []
+  before = gather("site", "a\nb", Scope {})
+  turn = each(0..=40)
+  var meddler = each(
+    Meddler { from: "site/a", to: "site/c", lookups_left: turn },
+    Meddler { from: "site/next", to: "site/c", lookups_left: turn },
+    Meddler { from: "site/a/d", to: "site/a/c", lookups_left: turn },
+    Meddler { from: "site/a/d/x", to: "site/a/d/w", lookups_left: turn },
+    Meddler { from: "site/a/y", to: "site/a/z", lookups_left: turn },
+  )
+  surveyed = with FileInfo = edit meddler { gather("site", "a\nb", Scope {}) }
+  after = gather("site", "a\nb", Scope {})
+  expect surveyed == before or surveyed == after or not surveyed.gaps.is_empty()
+  if turn == 0 { expect after != before }
+  if turn == 40 { expect after == before }  // Every lookup has had its turn.
+}
