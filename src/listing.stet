@@ -60,11 +60,12 @@ pub fn Top.open(path: Path) -> Top { Top { path, folder: io.Folder.open_to_read(
 
 // Every folder is a release. A link, such as `current`, is one only if the log names it.
 pub fn Top.release_names(self, logged: [Text]) -> List<Text> {
-  @folder.list()
-    .filter(
-      entry => entry.stat.kind is :folder or (entry.stat.kind is :link and logged.has(entry.name))
-    )
-    .map(entry => entry.name)
+  // `@folder.list()` would silently leave out a release that's renamed before it's looked up. A
+  // name that may be a release is kept, so that the walk either surveys it or notes a gap.
+  @folder.list_names().filter(name => {
+    found = file_details.metadata_in(@folder, name) else return true
+    found.kind is :folder | :unknown or (found.kind is :link and logged.has(name))
+  })
 }
 
 // Returns where a path leads, as a path below the top that has no links in it.

@@ -60,3 +60,13 @@ test "if the site changes midway, the survey is of the site before or after, or 
   if turn == 0 { expect after != before }
   if turn == 40 { expect after == before }  // Every lookup has had its turn.
 }
+
+test "a release that's renamed before it's looked up is a gap" {
+  build_site()
+
+  // What "0" was can't be known once it has gone, so a plain file has to count too.
+  Fs.files[each("site/0/x", "site/0")] = []
+  var meddler = Meddler { from: "site/0", to: "site/c", lookups_left: 0 }
+  surveyed = with FileInfo = edit meddler { gather("site", "a\nb", Scope {}) }
+  expect surveyed.gaps == [Gap { path: "0", reason: "no such file or folder" }]
+}
