@@ -165,6 +165,29 @@ test "--retire keeps a new build from reviving a time that was fixed" with scena
   })
 }
 
+test "every --retire counts, and stands for its whole second" with scenarios {
+  with_tool(() => {
+    for (name, seconds) in [("a/w", -1), ("a/x", 0), ("a/y", 1)] { build(name, "1", seconds) }
+    retired = ["1969-12-31T23:59:59.5Z", "1970-01-01T00:00:01Z", "2027-01-01T00:00:00Z"]
+    result = survey_with(retired.map(time => "--retire {time} ").join("") + "--format script", "a")
+    expect result.exit_code == 1 and result.stdout.count("touch") == 1
+    expect result.stdout.ends_with("touch -h -m -d @1798761599 \\\n  ./a/w \\\n  ./a/y\n")
+  })
+}
+
+test "without --now, new times count back from the clock" with scenarios {
+  with_tool(() => {
+    build("a/x", "1", 1)
+    build("b/x", "2", 1)
+    started = Clock.now().seconds()
+    commands = run_command("site - --format script", input: "a\nb").stdout
+    ended = Clock.now().seconds()
+    expect [started, ended].any(
+      now => commands.ends_with("@{now - 1} \\\n  ./a/x\ntouch -h -m -d @{now} \\\n  ./b/x\n")
+    )
+  })
+}
+
 test "the JSON report" with scenarios {
   expected = [
     `{"releases":["a","b"],"live":"b","not_retained":["old"],"gaps":[],`,
