@@ -29,6 +29,24 @@ touch -d @1000.75 site/b/x
 expect_exit 1 "$PROGRAM" site log
 expect_text out 'Changed but looks unchanged: 1 collision'
 
+# The script fails if any one of its commands does, or if it isn't given the folder.
+expect_exit 1 "$PROGRAM" site log --format script
+mv out fix.sh
+for release in a b; do
+  mv "site/$release/x" aside
+  expect_exit 1 sh fix.sh site
+  expect_text err "$release/x"
+  test ! -e "site/$release/x"
+  mv aside "site/$release/x"
+done
+for folder in '' missing; do
+  if (cd site && sh ../fix.sh $folder 2> ../err); then
+    echo "the script succeeded on the folder '$folder'"
+    exit 1
+  fi
+done
+
+touch -d @1000.25 site/a/x
 touch -d @1001 site/b/x
 expect_exit 0 "$PROGRAM" site log
 
