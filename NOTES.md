@@ -18,7 +18,8 @@
 ## Other rules that a user would notice
 - Every folder directly in RELEASES is a release, and is compared even if it was never deployed. A link there, such as `current`, is a release only if the log names it.
 - An address is a regular file's path below the release's root. Pipes, sockets, devices and dangling links have none.
-- Links are followed to where they lead today. One that leaves RELEASES, loops or leads to a folder above itself makes the survey incomplete, and so does a release that lacks the `--root` folder.
+- Links are followed to where they lead today. One that leaves RELEASES, loops or leads to a folder above itself makes the survey incomplete, and so does a release that lacks the `--root` folder. A `--root` that has `..` in it is refused.
+- A name that's listed but has gone when it's looked up makes the survey incomplete. That includes any name directly in RELEASES, since it may have been a release.
 - The log's blank lines, lines that start with `#`, and spaces around a name are ignored. A name that isn't retained is listed, and its deployment is left out of the replay. If the log is empty or its last name isn't retained, the program refuses to run.
 - A deployment is a rollback if its release first went live before the one that it replaces. Any other return is a redeploy.
 - A browser holds one version of an address, and keeps it while the address is gone. So going back to an older version is a needed download, unless the reader never got the newer one.

@@ -26,7 +26,9 @@ data Options {
   all: Bool,  // list every entry in the report, and not just the first ten of each kind
 }
   where @skip.all(address => not address.trim_chars("/").is_empty()),
-    "--skip would leave out the whole site"
+    "--skip would leave out the whole site",
+    not (@root is some(folder) and folder.split('/').has("..")),
+    "--root has to be inside each release, so it can't have .. in it"
 
 Options is cli.Cli {
   releases as "RELEASES",

@@ -146,6 +146,9 @@ test "--root and --skip choose what's surveyed" with scenarios {
     // Neither can make an empty survey look like a clean one.
     expect survey_with("--root pubilc", "a\nb").exit_code == 3
     expect survey_with("--skip /", "a\nb").exit_code == 2
+
+    // This would compare one release with itself.
+    expect survey_with("--root ../a/public", "a\nb").exit_code == 2
   })
 }
 
