@@ -12,6 +12,15 @@ import ./report
 import ./script
 import ./survey
 
+// The survey changes no file, and has no other program do so.
+claim never uses files except [files.read]
+claim never uses programs
+
+// An incomplete survey gives no script.
+claim before script.write(_, _) {
+  last survey.gather returned surveyed and surveyed.gaps.is_empty()
+}
+
 // Finds files whose size and time would make a browser keep the wrong version, or download the
 // same one again, and proposes times that fix both. Exits with 0 if nothing needs to change, 1 if
 // something does, 2 if it couldn't run, and 3 if the survey is incomplete.
@@ -50,6 +59,16 @@ table Status | exit_code: u8 {
 }
 
 fn run(options: Options) -> Status {
+  // An incomplete survey never passes for a complete one, nor a site with findings for a clean one.
+  claim if succeeds {
+    last survey.gather returned seen and (result == :incomplete) == (seen.gaps.size > 0)
+  }
+
+  claim if succeeds and result != :incomplete {
+    last analysis.analyze returned found
+      and result == if found.is_clean() { Status.clean } else { Status.findings }
+  }
+
   log = io.reader_or_stdin(options.log.path()).read_all()
   scope = Scope { root: options.root, skipped: options.skip }
   surveyed = survey.gather(options.releases.path(), log, scope)

@@ -101,6 +101,10 @@ test "a healthy site exits with 0, and one with a gap never does" with scenarios
     expect result.stdout.contains("INCOMPLETE: 1 path")
       and result.stdout.contains("a/x: access is denied")
 
+    as_json = survey_with("--format json", "a\nb")
+    expect as_json.exit_code == 3
+    expect as_json.stdout.contains(`"gaps":[{"path":"a/x","reason":"access is denied"}]`)
+
     stderr = "unchanged: no script, as the survey is incomplete: a/x: access is denied\n"
     expect survey_with("--format script", "a\nb") == CommandResult { exit_code: 3, stderr }
   })
