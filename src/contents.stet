@@ -3,7 +3,7 @@ import cores
 import file_details
 import io
 import sha256 { Sha256 }
-import ./listing { Gap, Inode, Listing, State, changed_meanwhile }
+import ./listing { Gap, Inode, Listing, Name, State, changed_meanwhile }
 import ./site { Content, File }
 
 type Digest = [u8; 32]
@@ -11,25 +11,35 @@ type Reading = not_needed | hashed(Digest) | failed(Text)
 
 // Returns the files that could be compared, and a gap for each inode that couldn't.
 pub fn identify(top: io.Folder, listed: Listing) -> (List<File>, List<Gap>) {
-  has_rival = find_rivals(listed)
-  readings = cores.map(List.filled_by(listed.inodes.size, inode => inode), inode => {
-    if has_rival[inode] { read_inode(top, listed.inodes[inode]) } else { Reading.not_needed }
-  })
+  readings = read_chosen(top, listed.inodes, find_rivals(listed))
+  (describe(listed, readings), unread(listed, readings))
+}
 
-  // A content's id is the first inode that's known to have it.
-  var ids = List<Size?>(), first_inodes = Map<Digest, Size>(), gaps = List<Gap>()
-  for inode, reading in readings {
-    match reading {
-      :not_needed => ids.push(inode)
-      :hashed(digest) => ids.push(first_inodes.get_or_insert(digest, inode))
-      :failed(reason) => {
-        ids.push(none)
-        gaps.push(Gap { path: listed.inodes[inode].path, reason })
+// Returns a file for each name, unless its inode couldn't be read.
+fn describe(listed: Listing, readings: [Reading]) -> List<File> {
+  proved require readings.size == listed.inodes.size
+  proved require every a in listed.names {
+    every b in listed.names {
+      if are_rivals(listed, a, b) { readings[a.inode] != :not_needed }
+    }
+  }
+
+  // Whatever the inodes hold, two files at one address have equal Contents exactly when they have
+  // the same bytes.
+  claim every bytes: List<List<u8>> {
+    if could_hold(listed, readings, bytes) {
+      every a in result {
+        every b in result {
+          if a.address == b.address {
+            (a.content == b.content) == (bytes[a.inode] == bytes[b.inode])
+          }
+        }
       }
     }
   }
 
-  files = listed.names.filter_map(name => {
+  ids = content_ids(readings)
+  listed.names.filter_map(name => {
     state = listed.inodes[name.inode].state
     File {
       release: name.release,
@@ -39,16 +49,95 @@ pub fn identify(top: io.Folder, listed: Listing) -> (List<File>, List<Gap>) {
       time: state.modified.seconds,
     }
   })
+}
 
-  (files, gaps)
+// What's taken on trust from the disk and from SHA-256: each inode has the size that was listed,
+// and two that were read have one digest exactly when they have the same bytes.
+spec fn could_hold(listed: Listing, readings: [Reading], bytes: [List<u8>]) -> Bool {
+  bytes.size == listed.inodes.size
+    and bytes.size == readings.size
+    and (every i in 0..bytes.size { bytes[i].size == listed.inodes[i].state.size })
+    and every i in 0..bytes.size {
+      every j in 0..bytes.size {
+        if readings[i] is :hashed(_) and readings[j] is :hashed(_) {
+          (readings[i] == readings[j]) == (bytes[i] == bytes[j])
+        }
+      }
+    }
+}
+
+// Returns the id of each inode's content, which is the first inode that's known to have it.
+fn content_ids(readings: [Reading]) -> List<Size?> {
+  claim result.size == readings.size
+  claim every i in 0..readings.size { (result[i] is none) == (readings[i] is :failed(_)) }
+  claim every i in 0..readings.size {
+    every j in 0..readings.size {
+      if i != j and result[i] is not none {
+        (result[i] == result[j]) == (readings[i] is :hashed(_) and readings[i] == readings[j])
+      }
+    }
+  }
+
+  var ids = List<Size?>(), first_inodes = Map<Digest, Size>()
+  for inode, reading in readings {
+    invariant ids.size == inode
+    invariant every digest, first in first_inodes {
+      first < inode and readings[first] == :hashed(digest)
+    }
+
+    invariant every i in 0..inode {
+      match readings[i] {
+        :not_needed => ids[i] == i
+        :hashed(digest) => first_inodes.has(digest) and ids[i] == first_inodes.get(digest)
+        :failed(_) => ids[i] is none
+      }
+    }
+
+    match reading {
+      :not_needed => ids.push(inode)
+      :hashed(digest) => ids.push(first_inodes.get_or_insert(digest, inode))
+      :failed(_) => ids.push(none)
+    }
+  }
+
+  ids
+}
+
+fn unread(listed: Listing, readings: [Reading]) -> List<Gap> {
+  var gaps = List<Gap>()
+  for inode, reading in readings {
+    if reading is :failed(reason) { gaps.push(Gap { path: listed.inodes[inode].path, reason }) }
+  }
+
+  gaps
+}
+
+// Nothing but their bytes can tell whether these two are one version.
+spec fn are_rivals(listed: Listing, a: Name, b: Name) -> Bool {
+  a.address == b.address
+    and a.inode != b.inode
+    and listed.inodes.get(a.inode)?.state.size == listed.inodes.get(b.inode)?.state.size
 }
 
 // Says of each inode whether another has the same size at one of its addresses. Only those have to
 // be read, which is few when releases share their unchanged files by hard links. Times play no part
 // in this, since they're what can't be trusted.
 fn find_rivals(listed: Listing) -> List<Bool> {
+  claim result.size == listed.inodes.size
+  claim every a in listed.names {
+    every b in listed.names {
+      if are_rivals(listed, a, b) { result[a.inode] }
+    }
+  }
+
   var has_rival = List.filled(listed.inodes.size, false), first_inodes = Map<(Size, Int), Size>()
-  for name in listed.names {
+  for at, name in listed.names {
+    invariant has_rival.size == listed.inodes.size
+    invariant every done in listed.names[..at] {
+      first_inodes.get((done.address, listed.inodes[done.inode].state.size)) is some(first)
+        and (first == done.inode or (has_rival.get(first) == true and has_rival[done.inode]))
+    }
+
     size = listed.inodes[name.inode].state.size
     first = first_inodes.get_or_insert((name.address, size), name.inode)
     if first != name.inode {
@@ -60,7 +149,20 @@ fn find_rivals(listed: Listing) -> List<Bool> {
   has_rival
 }
 
+fn read_chosen(top: io.Folder, inodes: [Inode], is_chosen: [Bool]) -> List<Reading> {
+  claim result.size == is_chosen.size
+  claim every i in 0..result.size {
+    if is_chosen[i] { result[i] != :not_needed }
+  }
+
+  cores.map(List.filled_by(is_chosen.size, inode => inode), inode => {
+    if is_chosen[inode] { read_inode(top, inodes[inode]) } else { Reading.not_needed }
+  })
+}
+
 fn read_inode(top: io.Folder, inode: Inode) -> Reading {
+  claim result != :not_needed
+
   {
     file = top.open(inode.path)
     var hash = Sha256.new()

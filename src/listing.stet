@@ -49,6 +49,7 @@ pub type Listing {
   address_numbers: Map<Text, Size> = Map(),
   inode_numbers: Map<(Int, Int), Size> = Map(),
 }
+  claim every name in @names { name.inode < @inodes.size }
 
 // Returns the addresses, such as /css/site.css, in the order of their numbers.
 pub fn Listing.addresses(self) -> List<Text> { @address_numbers.keys() }
