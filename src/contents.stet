@@ -4,15 +4,30 @@ import file_details
 import io
 import sha256 { Sha256 }
 import ./listing { Gap, Inode, Listing, Name, State, changed_meanwhile }
-import ./site { Content, File }
+import ./site { Content, File, links_agree }
 
 type Digest = [u8; 32]
 type Reading = not_needed | hashed(Digest) | failed(Text)
 
 // Returns the files that could be compared, and a gap for each inode that couldn't.
 pub fn identify(top: io.Folder, listed: Listing) -> (List<File>, List<Gap>) {
+  // Unless there's a gap, every name that was listed is compared, with its own size and time.
+  claim if result.1.is_empty() {
+    result.0.size == listed.names.size
+      and every i in 0..listed.names.size { is_as_listed(listed, listed.names[i], result.0[i]) }
+  }
+
+  claim links_agree(result.0)
+
   readings = read_chosen(top, listed.inodes, find_rivals(listed))
   (describe(listed, readings), unread(listed, readings))
+}
+
+spec fn is_as_listed(listed: Listing, name: Name, file: File) -> Bool {
+  (file.release, file.address, file.inode) == (name.release, name.address, name.inode)
+    and listed.inodes.get(name.inode) is some(inode)
+    and file.content.size == inode.state.size
+    and file.time == inode.state.modified.seconds
 }
 
 // Returns a file for each name, unless its inode couldn't be read.
@@ -104,6 +119,10 @@ fn content_ids(readings: [Reading]) -> List<Size?> {
 }
 
 fn unread(listed: Listing, readings: [Reading]) -> List<Gap> {
+  claim if result.is_empty() {
+    every reading in readings { reading is not :failed(_) }
+  }
+
   var gaps = List<Gap>()
   for inode, reading in readings {
     if reading is :failed(reason) { gaps.push(Gap { path: listed.inodes[inode].path, reason }) }

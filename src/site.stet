@@ -37,3 +37,12 @@ pub spec fn collide(a: File, b: File) -> Bool {
 pub spec fn churn(a: File, b: File) -> Bool {
   a.address == b.address and a.content == b.content and a.time != b.time
 }
+
+// Links to one file have its contents and its time.
+pub spec fn links_agree(files: [File]) -> Bool {
+  every a in files {
+    every b in files {
+      if a.inode == b.inode { a.content == b.content and a.time == b.time }
+    }
+  }
+}

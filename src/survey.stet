@@ -2,7 +2,7 @@
 import ./contents
 import ./deployments { History }
 import ./listing { Gap, Scope }
-import ./site { File }
+import ./site { File, links_agree }
 
 // The numbers in a File are positions in `releases`, `addresses` and `inode_paths`.
 pub data Survey {
@@ -15,6 +15,16 @@ pub data Survey {
 }
 
 pub fn gather(folder: Path, log: [u8], scope: Scope) -> Survey {
+  // No file and no gap is lost on the way.
+  claim if succeeds {
+    last contents.identify returned identified
+      and result.files == identified.0
+      and last listing.list returned walked
+      and result.gaps == walked.gaps + identified.1
+  }
+
+  claim if succeeds { links_agree(result.files) }
+
   top = listing.Top.open(folder)
   logged = deployments.logged_names(log)
 
