@@ -2,7 +2,7 @@
 import ./findings
 import ./proposal
 import ./replay { Replay, Trap, Waste }
-import ./site { File, Time }
+import ./site { File, Time, collide, links_agree }
 import ./survey { Survey }
 
 // Files that share an address, a size and a time, grouped by their contents.
@@ -21,6 +21,12 @@ pub data Analysis {
 }
 
 pub fn analyze(surveyed: Survey, now: Time, retired: [Time] = []) -> Analysis {
+  proved require links_agree(surveyed.files)
+
+  claim mends(result.changes, surveyed.files, retired)
+  claim is_exact(result.changes, surveyed.files)
+  claim if needs_nothing(surveyed.files, retired) { result.changes.is_empty() }
+
   deployed = surveyed.history.deployments
   replayed = replay.replay(surveyed.files, deployed)
 
@@ -46,25 +52,98 @@ pub fn analyze(surveyed: Survey, now: Time, retired: [Time] = []) -> Analysis {
   Analysis { collisions, churns, replay: replayed, changes: changes_for(surveyed, now, retired) }
 }
 
+// A file as it is once the changes are made. A change reaches every name of its inode.
+spec fn applied(changes: [Change], file: File) -> File {
+  change = changes.first_where(each => each.file.inode == file.inode) else return file
+  file.at(change.to)
+}
+
+// Once the changes are made, different contents at one address never have the same size and time,
+// identical ones have the same time, a browser that filled its cache before isn't fooled, and no
+// file has a retired time.
+spec fn mends(changes: [Change], files: [File], retired: [Time]) -> Bool {
+  every a in files {
+    not retired.has(applied(changes, a).time) and every b in files {
+      not collide(applied(changes, a), applied(changes, b))
+        and not site.churn(applied(changes, a), applied(changes, b))
+        and not collide(applied(changes, a), b)
+    }
+  }
+}
+
+// The changes list every name whose time will change and no other, each with the time that it ends
+// up with. So no two of them pull one inode different ways, and their order doesn't matter.
+spec fn is_exact(changes: [Change], files: [File]) -> Bool {
+  (every change in changes {
+    files.has(change.file)
+      and change.to != change.file.time
+      and change.to == applied(changes, change.file).time
+  })
+    and every file in files {
+      applied(changes, file) == file or any change in changes { change.file == file }
+    }
+}
+
+spec fn needs_nothing(files: [File], retired: [Time]) -> Bool {
+  every a in files {
+    not retired.has(a.time) and every b in files { not collide(a, b) and not site.churn(a, b) }
+  }
+}
+
 pub fn Analysis.is_clean(self) -> Bool {
   @collisions.is_empty() and @churns.is_empty() and @changes.is_empty()
 }
 
 fn changes_for(surveyed: Survey, now: Time, retired: [Time]) -> List<Change> {
-  // The times that were served most recently are the ones that most browsers hold, so the proposal
-  // prefers them. Releases that have never been live come last.
+  proved require links_agree(surveyed.files)
+
+  claim mends(result, surveyed.files, retired)
+  claim is_exact(result, surveyed.files)
+  claim if needs_nothing(surveyed.files, retired) { result.is_empty() }
+
+  files = most_recent_first(surveyed)
+  prove links_agree(files)
+  times = proposal.propose(files, now, retired)
+  changes = list_changes(files, times, surveyed.addresses)
+  prove every i in 0..files.size { applied(changes, files[i]) == files[i].at(times[i]) }
+  prove mends(changes, files, retired)
+  prove is_exact(changes, files)
+  prove if needs_nothing(surveyed.files, retired) { needs_nothing(files, retired) }
+  changes
+}
+
+// The times that were served most recently are the ones that most browsers hold, so the proposal
+// prefers them. Releases that have never been live come last.
+fn most_recent_first(surveyed: Survey) -> List<File> {
+  claim every file in result { surveyed.files.has(file) }
+  claim every file in surveyed.files { result.has(file) }
+
   recency = List.filled_by(
     surveyed.releases.size,
     release => surveyed.history.last_deployment(release) else 0,
   )
   var files = surveyed.files
   files.sort_by_int(file => -recency[file.release])
+  files
+}
+
+fn list_changes(files: [File], times: [Time], addresses: [Text]) -> List<Change> {
+  proved require times.size == files.size
+
+  claim every i in 0..files.size {
+    if times[i] != files[i].time { result.has(Change { file: files[i], to: times[i] }) }
+  }
+
+  claim every change in result {
+    change.to != change.file.time
+      and any i in 0..files.size { change.file == files[i] and change.to == times[i] }
+  }
 
   var changes = List<Change>()
-  for at, time in proposal.propose(files, now, retired) {
+  for at, time in times {
     if time != files[at].time { changes.push(Change { file: files[at], to: time }) }
   }
 
-  changes.sort_by(change => (surveyed.addresses[change.file.address][..], change.file.release))
+  changes.sort_by(change => (addresses[change.file.address][..], change.file.release))
   changes
 }
