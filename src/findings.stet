@@ -20,6 +20,10 @@ pub fn collisions(files: [File]) -> List<List<File>> {
     }
   }
 
+  claim every group in result {
+    group.size > 0 and every file in group { file.stamp() == group[0].stamp() }
+  }
+
   files
     .group_by(file => file.stamp())
     .values()
@@ -41,6 +45,12 @@ pub fn churned_versions(files: [File]) -> List<List<File>> {
   claim every group in result {
     every a in group {
       files.has(a) and any b in group { churn(a, b) }
+    }
+  }
+
+  claim every group in result {
+    group.size > 0 and every file in group {
+      file.address == group[0].address and file.content == group[0].content
     }
   }
 
