@@ -1,43 +1,93 @@
 #!/usr/bin/env python3
 """Surveys random sites on the real disk, and compares each report with a plain reading of the
 spec. Then it runs the proposed script, and checks the times that the disk ends up with."""
+import dataclasses
 import itertools
 import json
 import os
 import random
 import subprocess
+import time
 
 RELEASES = ["r1", "r2", "r3", "r4"]
-ADDRESSES = ["/a", "/b", "/d/c"]
+FILES = ["/a", "/ab", "/d/c"]
+ADDRESSES = FILES + ["/e/c"]  # /e is only ever a link to a folder.
+SKIPS = ["/a", "a", "/d", "d/", "/d/c", "/e", "/c"]
 CONTENTS = [b"", b"xx", b"yy", b"zz", b"long"]
-NOW = "1970-01-01T00:00:03Z"  # among the files' own times, so that new ones have to avoid those
+NOW = 3  # among the files' own times, so that new ones have to avoid those
+
+
+@dataclasses.dataclass
+class Site:
+    folder: str
+    log: list  # may name "current", which is a link, and "gone", which isn't there
+    root: str
+    skipped: list
+    retired: list
+
+    def releases(self):
+        return RELEASES + ["current"] * ("current" in self.log)
+
+    def skips(self, address):
+        return any(f"{address}/".startswith(f"/{each.strip('/')}/") for each in self.skipped)
+
+
+def plan(folder, rng):
+    log = rng.choices(RELEASES, k=rng.randint(1, 6))
+    for name in rng.choices(["gone", "gone", "current"], k=rng.choice([0, 0, 1, 2])):
+        log.insert(rng.randrange(len(log)), name)
+    return Site(
+        folder,
+        log,
+        root=rng.choice(["", "", "public", "out/www/"]),
+        skipped=rng.sample(SKIPS, rng.choice([0, 0, 1, 2])),
+        retired=rng.sample(range(-1, 4), rng.choice([0, 0, 1, 3])),
+    )
+
+
+def link(target, path):
+    os.symlink(os.path.relpath(target, os.path.dirname(path)), path)
 
 
 def build(site, rng):
-    made = []
+    made, folders = [], []
     for release in RELEASES:
-        os.makedirs(f"{site}/{release}/d")
-        for address in ADDRESSES:
-            path, roll = f"{site}/{release}{address}", rng.random()
+        top = os.path.normpath(f"{site.folder}/{release}/{site.root}")
+        os.makedirs(top)
+        paths = [top + address for address in FILES]
+        if folders and rng.random() < 0.15:
+            link(rng.choice(folders), f"{top}/d")
+            paths.remove(f"{top}/d/c")
+        else:
+            os.mkdir(f"{top}/d")
+        folders.append(f"{top}/d")
+        if rng.random() < 0.4:
+            link(rng.choice(folders), f"{top}/e")
+        if site.root:
+            paths.append(f"{site.folder}/{release}/a")  # It isn't served, but may be linked to.
+
+        for path in paths:
+            roll = rng.random()
             if roll < 0.15:
                 continue
             if roll < 0.3 and made:
                 os.link(rng.choice(made), path)
             elif roll < 0.4 and made:
-                os.symlink(os.path.relpath(rng.choice(made), os.path.dirname(path)), path)
+                link(rng.choice(made), path)
             else:
                 with open(path, "wb") as file:
                     file.write(rng.choice(CONTENTS))
                 os.utime(path, ns=(0, rng.randrange(-10**9, 4 * 10**9)))
                 made.append(path)
+    os.symlink(rng.choice(RELEASES), f"{site.folder}/current")
 
 
 def serve(site):
     """Returns the bytes and the time that a server would send for each release and address."""
     served = {}
-    for release, address in itertools.product(RELEASES, ADDRESSES):
-        path = f"{site}/{release}{address}"
-        if os.path.exists(path):
+    for release, address in itertools.product(site.releases(), ADDRESSES):
+        path = f"{site.folder}/{release}/{site.root}{address}"
+        if os.path.exists(path) and not site.skips(address):
             with open(path, "rb") as file:
                 served[release, address] = (file.read(), os.stat(path).st_mtime_ns // 10**9)
     return served
@@ -80,9 +130,19 @@ def browse(served, address, visits):
     return rows
 
 
-def run(site, log, form):
-    command = [os.environ["PROGRAM"], site, "-", "--now", NOW, "--format", form]
-    return subprocess.run(command, input="\n".join(log).encode(), stdout=subprocess.PIPE)
+def show(seconds):
+    return time.strftime("%Y-%m-%dT%H:%M:%SZ", time.gmtime(seconds))
+
+
+def run(site, form):
+    command = [os.environ["PROGRAM"], site.folder, "-", "--now", show(NOW), "--format", form]
+    if site.root:
+        command += ["--root", site.root]
+    for address in site.skipped:
+        command += ["--skip", address]
+    for seconds in site.retired:
+        command += ["--retire", show(seconds)]
+    return subprocess.run(command, input="\n".join(site.log).encode(), stdout=subprocess.PIPE)
 
 
 def check_findings(report, served):
@@ -101,6 +161,20 @@ def check_findings(report, served):
     }
 
 
+def check_history(report, site):
+    log, steps = site.log, []
+    for at, name in enumerate(log):
+        if name not in log[:at]:
+            kind = "new"
+        else:
+            kind = "rollback" if log.index(name) < log.index(log[at - 1]) else "redeploy"
+        if name != "gone":
+            steps.append((at + 1, name, kind))
+    assert steps == [(step["number"], step["release"], step["kind"]) for step in report["replay"]]
+    assert sorted(report["releases"]) == sorted(site.releases()) and report["live"] == log[-1]
+    assert report["not_retained"] == ["gone"] * ("gone" in log)
+
+
 def check_replay(report, served, log):
     by_address = [browse(served, address, log) for address in ADDRESSES]
     rows = [[sum(column) for column in zip(*visit)] for visit in zip(*by_address)]
@@ -115,7 +189,8 @@ def check_replay(report, served, log):
     )
 
 
-def check_proposal(report, before, after):
+def check_proposal(report, before, after, retired):
+    assert not any(seconds in retired or seconds > NOW for _, seconds in after.values())
     assert not pairs(fools, after, after) and not pairs(wastes, after, after)
     assert not pairs(fools, before, after)
     assert {(c["release"], c["address"], c["from"], c["to"]) for c in report["changes"]} == {
@@ -123,19 +198,22 @@ def check_proposal(report, before, after):
     }
 
 
-for seed in range(400):
+for seed in range(1000):
     print("seed", seed)
-    rng, site = random.Random(seed), f"site{seed}"
+    rng = random.Random(seed)
+    site = plan(f"site{seed}", rng)
     build(site, rng)
-    log = rng.choices(RELEASES, k=rng.randint(1, 6))
     before = serve(site)
-    result = run(site, log, "json")
-    assert result.returncode == int(bool(pairs(fools, before, before) | pairs(wastes, before, before)))
+    result = run(site, "json")
+    has_findings = bool(pairs(fools, before, before) | pairs(wastes, before, before))
+    has_retired = any(seconds in site.retired for _, seconds in before.values())
+    assert result.returncode == int(has_findings or has_retired)
 
     report = json.loads(result.stdout)
     check_findings(report, before)
-    check_replay(report, before, log)
+    check_history(report, site)
+    check_replay(report, before, [name for name in site.log if name != "gone"])
 
-    subprocess.run(["sh", "-s", site], input=run(site, log, "script").stdout, check=True)
-    check_proposal(report, before, serve(site))
-    assert run(site, log, "report").returncode == 0
+    subprocess.run(["sh", "-s", site.folder], input=run(site, "script").stdout, check=True)
+    check_proposal(report, before, serve(site), site.retired)
+    assert run(site, "report").returncode == 0
