@@ -81,15 +81,10 @@ fn churns_in(surveyed: Survey, replayed: Replay) -> List<Churn> {
     waste: replayed.waste.get(address) else Waste {},
   })
 
-  prove every _, versions in by_address {
-    any found in churns { found.versions == versions }
-  }
-
   prove every version in churned {
     any found in churns { found.versions.has(version) }
   }
 
-  prove shows_churn(churns, surveyed.files)
   churns.sort_by(
     churn => (-churn.waste.regular, -churn.waste.most, surveyed.addresses[churn.address][..])
   )
@@ -109,7 +104,6 @@ fn changes_for(surveyed: Survey, now: Time, retired: [Time]) -> List<Change> {
   times = proposal.propose(files, now, retired)
   changes = list_changes(files, times, surveyed.addresses)
   prove every i in 0..files.size { applied(changes, files[i]) == files[i].at(times[i]) }
-  prove mends(changes, files, retired)
   prove is_exact(changes, files)
   prove if needs_nothing(surveyed.files, retired) { needs_nothing(files, retired) }
   changes

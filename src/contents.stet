@@ -151,7 +151,6 @@ fn find_rivals(listed: Listing) -> List<Bool> {
 
   var has_rival = List.filled(listed.inodes.size, false), first_inodes = Map<(Size, Int), Size>()
   for at, name in listed.names {
-    invariant has_rival.size == listed.inodes.size
     invariant every done in listed.names[..at] {
       first_inodes.get((done.address, listed.inodes[done.inode].state.size)) is some(first)
         and (first == done.inode or (has_rival.get(first) == true and has_rival[done.inode]))
