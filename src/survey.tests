@@ -44,21 +44,24 @@ Meddler is FileInfo {
 
 test "if the site changes midway, the survey is of the site before or after, or says that it isn't" {
   build_site()
-  Fs.files["site/next/y"] = []
+  for path in ["site/next/y", "site/common"] { Fs.files[path] = [] }
+  file_details.make_symlink("../common", "site/next/z")
+  file_details.make_symlink("b/y", "site/spare")
   before = gather("site", "a\nb", Scope {})
-  turn = each(0..=40)
+  turn = each(0..=50)
   var meddler = each(
     Meddler { from: "site/a", to: "site/c", lookups_left: turn },
     Meddler { from: "site/next", to: "site/c", lookups_left: turn },
     Meddler { from: "site/a/d", to: "site/a/c", lookups_left: turn },
     Meddler { from: "site/a/d/x", to: "site/a/d/w", lookups_left: turn },
     Meddler { from: "site/a/y", to: "site/a/z", lookups_left: turn },
+    Meddler { from: "site/spare", to: "site/common", lookups_left: turn },
   )
   surveyed = with FileInfo = edit meddler { gather("site", "a\nb", Scope {}) }
   after = gather("site", "a\nb", Scope {})
   expect surveyed == before or surveyed == after or not surveyed.gaps.is_empty()
   if turn == 0 { expect after != before }
-  if turn == 40 { expect after == before }  // Every lookup has had its turn.
+  if turn == 50 { expect after == before }  // Every lookup has had its turn.
 }
 
 test "a release that's renamed before it's looked up is a gap" {
