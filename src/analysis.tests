@@ -33,4 +33,10 @@ test "the most wasteful address comes first, and ties go by name" {
   expect analyze(survey_of(files, "a\nb"), 100).churns.map(churn => churn.address) == [0, 2, 1]
 }
 
+test "collisions go by the name of their address" {
+  files = [0, 1, 2].flat_map(address => [sample(0, "a", 1, address), sample(1, "b", 1, address)])
+  found = analyze(survey_of(files, "a\nb"), 100).collisions
+  expect found.map(collision => collision.versions[0][0].address) == [2, 1, 0]
+}
+
 expect analyze(survey_of([sample(0, "a", 1), sample(1, "b", 2)], "a\nb"), 100).is_clean()

@@ -123,6 +123,27 @@ test "long lists are cut short, and names can't control the terminal" with scena
   })
 }
 
+test "of many releases that are gone, the report names the latest" with scenarios {
+  log = "{List.filled_by(12, n => "{n}").join("\n")}\na"
+  with_tool(() => {
+    build("a/x", "1", 1)
+    latest = "2, 3, 4, 5, 6, 7, 8, 9, 10, 11\n"
+    expect survey_with("", log).stdout.contains("not retained: 2 more, and then {latest}")
+    expect survey_with("--all", log).stdout.contains("not retained: 0, 1, {latest}")
+  })
+}
+
+test "the report suggests retiring the time that has the most collisions" with scenarios {
+  with_tool(() => {
+    for (name, seconds) in [("w", 1), ("x", 2), ("y", 2), ("z", 3)] {
+      build("a/{name}", "1", seconds)
+      build("b/{name}", "2", seconds)
+    }
+
+    expect survey_with("", "a\nb").stdout.ends_with("--retire 1970-01-01T00:00:02Z\n")
+  })
+}
+
 test "a wrong folder or log is refused" with scenarios {
   refusal = "unchanged: the log ends with b, which isn't a release in site\n"
   with_tool(() => {

@@ -130,6 +130,10 @@ def browse(served, address, visits):
     return rows
 
 
+def waste(served, address, visits):
+    return sum(row[2] for row in browse(served, address, visits))
+
+
 def show(seconds):
     return time.strftime("%Y-%m-%dT%H:%M:%SZ", time.gmtime(seconds))
 
@@ -146,6 +150,16 @@ def run(site, form):
 
 
 def check_findings(report, served):
+    for collision in report["collisions"]:
+        for release in itertools.chain(*collision["versions"]):
+            content, seconds = served[release, collision["address"]]
+            assert (collision["size"], collision["time"]) == (len(content), seconds)
+    for churn in report["churn"]:
+        for version in churn["versions"]:
+            for release, reported in version["times"].items():
+                content, seconds = served[release, churn["address"]]
+                assert (version["size"], reported) == (len(content), seconds)
+
     assert pairs(fools, served, served) == {
         (collision["address"], one, other)
         for collision in report["collisions"]
@@ -183,10 +197,12 @@ def check_replay(report, served, log):
     assert report["wasted_bytes"] == sum(row[2] for row in rows)
 
     readers = [visits for n in range(len(log) + 1) for visits in itertools.combinations(log, n)]
-    assert report["most_wasted_bytes"] == sum(
-        max(sum(row[2] for row in browse(served, address, visits)) for visits in readers)
-        for address in ADDRESSES
-    )
+    most = {address: max(waste(served, address, visits) for visits in readers) for address in ADDRESSES}
+    assert report["most_wasted_bytes"] == sum(most.values())
+
+    # The most wasteful address comes first.
+    order = [(-c["wasted_bytes"], -c["most_wasted_bytes"], c["address"]) for c in report["churn"]]
+    assert order == sorted((-waste(served, at, log), -most[at], at) for _, _, at in order)
 
 
 def check_proposal(report, before, after, retired):

@@ -69,7 +69,9 @@ expect_text out 'Changed but looks unchanged: 5 collisions'
 expect_exit 1 "$PROGRAM" site log --format script
 snapshot | cmp - before
 
-sh out site
+# The user's CDPATH mustn't send the script to another folder of the same name.
+mkdir -p elsewhere/site
+CDPATH=elsewhere sh out site
 test ! -e site/planted
 expect_exit 0 "$PROGRAM" site log
 
