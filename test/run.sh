@@ -46,6 +46,20 @@ for folder in '' missing; do
   fi
 done
 
+# From a folder that was entered by a link, .. has to mean to the script what it did to the survey.
+mkdir staging
+cp -R site/a site/b staging
+ln -s ../site/b staging/current
+touch -d @1000 site/?/x staging/?/x
+(
+  cd staging/current
+  "$PROGRAM" .. ../../log --format script | sh -s ..
+)
+for release in a b; do
+  test "$(stat -c %Y "staging/$release/x")" = 1000 || { echo "the script changed staging"; exit 1; }
+done
+expect_exit 0 "$PROGRAM" site log
+
 touch -d @1000.25 site/a/x
 touch -d @1001 site/b/x
 expect_exit 0 "$PROGRAM" site log
