@@ -10,7 +10,7 @@ const preamble = """
   #!/bin/sh
   # Sets the proposed times. Run it on the folder that was surveyed, before that changes.
   set -eu
-  CDPATH= cd -- "$\{1:?name the releases folder}"
+  CDPATH= cd -P -- "$\{1:?name the releases folder}"
 
   """
 
