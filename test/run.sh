@@ -89,6 +89,17 @@ CDPATH=elsewhere sh out site
 test ! -e site/planted
 expect_exit 0 "$PROGRAM" site log
 
+# The survey reaches files whose paths are too long for one system call, so the script has to.
+for release in a b; do (
+  cd "site/$release"
+  for folder in $(seq -f %0200g 25); do mkdir "$folder" && cd -P "$folder"; done
+  echo "$release" > x
+  touch -d @1 x
+) done
+expect_exit 1 "$PROGRAM" site log --format script
+sh out site
+expect_exit 0 "$PROGRAM" site log
+
 ln -s "$PWD/log" site/a/outside
 expect_exit 3 "$PROGRAM" site log
 expect_text out 'a/outside: it leads out of the releases folder'
