@@ -1,0 +1,68 @@
+#!/usr/bin/env python3
+"""Runs the proposed script on files with any names, at any depth, in each shell. It has to give
+every file its proposed time, and change no other."""
+import json
+import os
+import random
+import shutil
+import subprocess
+
+SHELLS = [shell for shell in ["sh", "bash"] if shutil.which(shell)]
+NAME_BYTES = [byte for byte in range(1, 256) if byte != ord("/")]
+PATH_MAX = 4096
+
+
+def draw_names(length, rng):
+    """Returns names that make an address of this many bytes, or one more."""
+    letters, names = rng.choice([b"abc", NAME_BYTES]), []
+    while length > 0:
+        name = bytes(rng.choices(letters, k=max(1, min(rng.randint(1, 255), length - 1))))
+        if name not in [b".", b".."]:
+            names.append(name)
+            length -= len(name) + 1
+    return tuple(names)
+
+
+def open_file(names):
+    """Opens or makes a file a name at a time, which works at any depth."""
+    folder = os.open(".", os.O_RDONLY)
+    for name in names[:-1]:
+        if not os.access(name, os.F_OK, dir_fd=folder):
+            os.mkdir(name, dir_fd=folder)
+        parent, folder = folder, os.open(name, os.O_RDONLY, dir_fd=folder)
+        os.close(parent)
+    file = open(os.open(names[-1], os.O_RDWR | os.O_CREAT, dir_fd=folder), "r+b", buffering=0)
+    os.close(folder)
+    return file
+
+
+def names_in(address):
+    """Undoes the JSON report's spelling of bytes that aren't UTF-8."""
+    escapes = {0x10FE00 + byte: 0xDC00 + byte for byte in range(128, 256)}
+    return tuple(address.translate(escapes).encode(errors="surrogateescape").split(b"/")[1:])
+
+
+for seed in range(60):
+    print("seed", seed, flush=True)
+    rng, site, expected = random.Random(seed), f"site{seed}", {}
+    for number, length in enumerate([5, PATH_MAX - 50 + seed, rng.randint(2, 3 * PATH_MAX)]):
+        names, collides = (b"%d" % number, *draw_names(length, rng)), rng.random() < 0.8
+        for release in "ab":
+            with open_file([site, release, *names]) as file:
+                file.write(release.encode() if collides else b"same")
+                os.utime(file.fileno(), (1, 1))
+            expected[release, names] = 1
+
+    command = [os.environ["PROGRAM"], site, "-", "--now", "2027-01-01T00:00:00Z", "--format"]
+    report, script = (
+        subprocess.run(command + [form], input=b"a\nb", stdout=subprocess.PIPE).stdout
+        for form in ["json", "script"]
+    )
+    assert json.loads(report)["gaps"] == []
+    for change in json.loads(report)["changes"]:
+        expected[change["release"], names_in(change["address"])] = change["to"]
+
+    subprocess.run([rng.choice(SHELLS), "-s", site], input=script, check=True)
+    for (release, names), seconds in expected.items():
+        with open_file([site, release, *names]) as file:
+            assert os.stat(file.fileno()).st_mtime == seconds
