@@ -2,8 +2,12 @@
 import shlex
 import system
 import ./analysis { Change }
+import ./site { Time }
 
-// With paths of up to 4 KB, this keeps a command well under the kernel's limit on arguments.
+// The longest path that Linux takes in one call.
+const max_path_bytes = 4095
+
+// With paths of that length, this keeps a command well under the kernel's limit on arguments.
 const paths_per_command = 100
 
 const preamble = """
@@ -19,13 +23,27 @@ pub fn write(changes: [Change], inode_paths: [Text]) -> List<u8> {
   var script = Text(preamble)
   for time, group in changes.group_by(change => change.to) {
     inodes = Set.of(group.map(change => change.file.inode)).keys()
-    for batch in inodes.chunks(paths_per_command) {
-      // With -h, touch neither creates a file nor follows a link that has replaced one.
-      script.add("touch -h -m -d @{time}")
-      for inode in batch { script.add(" \\\n  {shlex.quote("./{inode_paths[inode]}")}") }
-      script.add("\n")
+    paths = inodes.map(inode => "./{inode_paths[inode]}")
+    for batch in paths.filter(path => path.size <= max_path_bytes).chunks(paths_per_command) {
+      script.add("{set_time(time, batch)}\n")
+    }
+
+    for path in paths.filter(path => path.size > max_path_bytes) {
+      script.add("{set_time_from_its_folder(time, path)}\n")
     }
   }
 
   system.raw_name_bytes(script)
+}
+
+// With -h, touch neither creates a file nor follows a link that has replaced one.
+fn set_time(time: Time, paths: [Text]) -> Text {
+  "touch -h -m -d @{time}" + paths.map(path => " \\\n  {shlex.quote(path)}").join("")
+}
+
+// Goes down a folder at a time, in a subshell so that later commands still start from the top.
+fn set_time_from_its_folder(time: Time, path: Str) -> Text {
+  names = path.split('/').map(name => "./{name}")
+  descent = names[1..names.size - 1].map(folder => "cd -P {shlex.quote(folder)}\n").join("")
+  "(\n{descent}{set_time(time, names.last_items(1))}\n)"
 }
