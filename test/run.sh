@@ -46,6 +46,17 @@ for folder in '' missing; do
   fi
 done
 
+# A disk may store another time than it's given, as ext4 does for any after the year 2446.
+touch -d @1000 site/?/x
+expect_exit 1 "$PROGRAM" site log --now 2727-01-01T00:00:00Z --format script
+mv out fix.sh
+touch -d 2727-01-01T00:00:00Z probe
+if [ "$(date -ur probe +%Y)" = 2727 ]; then
+  expect_exit 0 sh fix.sh site
+else
+  expect_exit 1 sh fix.sh site
+fi
+
 # From a folder that was entered by a link, .. has to mean to the script what it did to the survey.
 mkdir staging
 cp -R site/a site/b staging
