@@ -1,6 +1,6 @@
 #!/usr/bin/env python3
 """Runs the proposed script on files with any names, at any depth, in each shell. It has to give
-every file its proposed time, and change no other."""
+every file its proposed time and change no other, or fail if the disk can't hold those times."""
 import json
 import os
 import random
@@ -10,6 +10,21 @@ import subprocess
 SHELLS = [shell for shell in ["sh", "bash"] if shutil.which(shell)]
 NAME_BYTES = [byte for byte in range(1, 256) if byte != ord("/")]
 PATH_MAX = 4096
+YEARS = [1, 1900, 1969, 2027, 2027, 2027, 2040, 2500, 9999]
+
+# With this first on the PATH, the disk seems to keep only even seconds, as FAT does.
+os.mkdir("coarse")
+with open("coarse/touch", "w") as file:
+    file.write(f"""#!/bin/sh
+for word do
+  shift
+  case $word in @*) word=@$((${{word#@}} / 2 * 2)) ;; esac
+  set -- "$@" "$word"
+done
+exec {shutil.which("touch")} "$@"
+""")
+os.chmod("coarse/touch", 0o755)
+COARSE = dict(os.environ, PATH=f"{os.path.abspath('coarse')}:{os.environ['PATH']}")
 
 
 def draw_names(length, rng):
@@ -42,10 +57,16 @@ def names_in(address):
     return tuple(address.translate(escapes).encode(errors="surrogateescape").split(b"/")[1:])
 
 
-for seed in range(60):
+def can_hold(seconds, is_coarse):
+    with open_file(["probe"]) as file:
+        os.utime(file.fileno(), (0, seconds))
+        return os.stat(file.fileno()).st_mtime == seconds and not (is_coarse and seconds % 2)
+
+
+for seed in range(120):
     print("seed", seed, flush=True)
     rng, site, expected = random.Random(seed), f"site{seed}", {}
-    for number, length in enumerate([5, PATH_MAX - 50 + seed, rng.randint(2, 3 * PATH_MAX)]):
+    for number, length in enumerate([5, PATH_MAX - 50 + seed % 60, rng.randint(2, 3 * PATH_MAX)]):
         names, collides = (b"%d" % number, *draw_names(length, rng)), rng.random() < 0.8
         for release in "ab":
             with open_file([site, release, *names]) as file:
@@ -53,7 +74,9 @@ for seed in range(60):
                 os.utime(file.fileno(), (1, 1))
             expected[release, names] = 1
 
-    command = [os.environ["PROGRAM"], site, "-", "--now", "2027-01-01T00:00:00Z", "--format"]
+    # The first 60 seeds try each length near the limit with times that can be set.
+    year, is_coarse = (2027, False) if seed < 60 else (rng.choice(YEARS), rng.random() < 0.3)
+    command = [os.environ["PROGRAM"], site, "-", "--now", f"{year:04}-01-01T00:00:00Z", "--format"]
     report, script = (
         subprocess.run(command + [form], input=b"a\nb", stdout=subprocess.PIPE).stdout
         for form in ["json", "script"]
@@ -62,7 +85,13 @@ for seed in range(60):
     for change in json.loads(report)["changes"]:
         expected[change["release"], names_in(change["address"])] = change["to"]
 
-    subprocess.run([rng.choice(SHELLS), "-s", site], input=script, check=True)
+    shell = [rng.choice(SHELLS), "-s", site]
+    code = subprocess.run(shell, input=script, env=COARSE if is_coarse else None).returncode
+    if not all(can_hold(seconds, is_coarse) for seconds in expected.values() if seconds != 1):
+        assert code == 1
+        continue
+
+    assert code == 0
     for (release, names), seconds in expected.items():
         with open_file([site, release, *names]) as file:
             assert os.stat(file.fileno()).st_mtime == seconds
