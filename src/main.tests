@@ -198,8 +198,8 @@ test "every --retire counts, and stands for its whole second" with scenarios {
     for (name, seconds) in [("a/w", -1), ("a/x", 0), ("a/y", 1)] { build(name, "1", seconds) }
     retired = ["1969-12-31T23:59:59.5Z", "1970-01-01T00:00:01Z", "2027-01-01T00:00:00Z"]
     result = survey_with(retired.map(time => "--retire {time} ").join("") + "--format script", "a")
-    expect result.exit_code == 1 and result.stdout.count("touch") == 1
-    expect result.stdout.ends_with("touch -h -m -d @1798761599 \\\n  ./a/w \\\n  ./a/y\n")
+    expect result.exit_code == 1 and result.stdout.count("set_time @") == 1
+    expect result.stdout.ends_with("set_time @1798761599 \\\n  ./a/w \\\n  ./a/y\n")
   })
 }
 
@@ -211,7 +211,7 @@ test "without --now, new times count back from the clock" with scenarios {
     commands = run_command("site - --format script", input: "a\nb").stdout
     ended = Clock.now().seconds()
     expect [started, ended].any(
-      now => commands.ends_with("@{now - 1} \\\n  ./a/x\ntouch -h -m -d @{now} \\\n  ./b/x\n")
+      now => commands.ends_with("@{now - 1} \\\n  ./a/x\nset_time @{now} \\\n  ./b/x\n")
     )
   })
 }

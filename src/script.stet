@@ -16,6 +16,19 @@ const preamble = """
   set -eu
   CDPATH= cd -P -- "$\{1:?name the releases folder}"
 
+  # With -h, touch neither creates a file nor follows a link that has replaced one. It succeeds
+  # even if the disk rounds the time or can't hold it, so the time is read back.
+  set_time() \{
+    wanted=$1
+    shift
+    touch -h -m -d "$wanted" "$@"
+    stored=$(stat -c @%Y "$@")
+    for each in $stored; do
+      [ "$each" = "$wanted" ] || \{ echo "the disk stored the time $wanted as $each" >&2; exit 1; }
+    done
+  }
+
+
   """
 
 // The result is bytes, since a file's name needn't be UTF-8.
@@ -36,9 +49,8 @@ pub fn write(changes: [Change], inode_paths: [Text]) -> List<u8> {
   system.raw_name_bytes(script)
 }
 
-// With -h, touch neither creates a file nor follows a link that has replaced one.
 fn set_time(time: Time, paths: [Text]) -> Text {
-  "touch -h -m -d @{time}" + paths.map(path => " \\\n  {shlex.quote(path)}").join("")
+  "set_time @{time}" + paths.map(path => " \\\n  {shlex.quote(path)}").join("")
 }
 
 // Goes down a folder at a time, in a subshell so that later commands still start from the top.

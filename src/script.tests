@@ -6,12 +6,12 @@ test "each inode is touched once, and its name is quoted" {
     to,
   })
 
-  commands = "touch -h -m -d @7 \\\n  ./-r/x \\\n  './r/$(x) y'\ntouch -h -m -d @-1 \\\n  ./r/z\n"
+  commands = "set_time @7 \\\n  ./-r/x \\\n  './r/$(x) y'\nset_time @-1 \\\n  ./r/z\n"
   expect write(changes, ["-r/x", "r/$(x) y", "r/z"]) == concat([preamble, commands])
 }
 
 test "a long list is split among commands" {
   changes = List.filled_by(201, inode => Change { file: sample(0, "a", 1, inode: inode), to: 7 })
   script = write(changes, List.filled_by(201, inode => "r/{inode}")).utf8_lossy()
-  expect script.count("touch") == 3 and script.count("./r/") == 201
+  expect script.count("set_time @") == 3 and script.count("./r/") == 201
 }
