@@ -73,3 +73,10 @@ test "a release that's renamed before it's looked up is a gap" {
   surveyed = with FileInfo = edit meddler { gather("site", "a\nb", Scope {}) }
   expect surveyed.gaps == [Gap { path: "0", reason: "no such file or folder" }]
 }
+
+test "a file that moves into a folder that has been walked isn't lost" {
+  for path in ["site/a/d/x", "site/a/e/y"] { Fs.files[path] = [] }
+  var meddler = Meddler { from: "site/a/e/y", to: "site/a/d/y", lookups_left: each(0..20) }
+  surveyed = with FileInfo = edit meddler { gather("site", "a", Scope {}) }
+  expect surveyed.files.size == 2 or not surveyed.gaps.is_empty()
+}
