@@ -80,3 +80,26 @@ test "a file that moves into a folder that has been walked isn't lost" {
   surveyed = with FileInfo = edit meddler { gather("site", "a", Scope {}) }
   expect surveyed.files.size == 2 or not surveyed.gaps.is_empty()
 }
+
+fn in_site(name: Str) -> Path {
+  site: Path = "site"
+  site.inside(name) else panic("the test's path is below site")
+}
+
+test "whatever moves anywhere at any point, a complete survey is of the site before or after" {
+  build_site()
+  Fs.files["site/b/z/x"] = []
+  before = gather("site", "b", Scope {})
+  from = each("a", "a/d", "a/d/x", "a/y", "b/d", "b/d/x", "b/e", "b/y", "b/z", "b/z/x")
+  to = each("c", "a/c", "a/d/x", "b/d/c", "b/y", "b/z/c")
+  turn = each(0..=70)
+  var meddler = Meddler { from: in_site(from), to: in_site(to), lookups_left: turn }
+  surveyed = with FileInfo = edit meddler { gather("site", "b", Scope {}) }
+  after = gather("site", "b", Scope {})
+  expect surveyed == before or surveyed == after or not surveyed.gaps.is_empty()
+
+  // Every lookup has had its turn, and a site that's left alone has no gap.
+  if turn == 70 {
+    expect meddler.lookups_left >= 0 and surveyed.gaps.is_empty()
+  }
+}
