@@ -43,6 +43,7 @@ fn Scope.skips(self, address: Str) -> Bool {
 
 pub type Listing {
   scope: Scope,
+  roots: List<Text>,  // the folder that each release serves, as a path below the top
   pub readonly names: List<Name> = [],
   pub readonly inodes: List<Inode> = [],
   pub readonly gaps: List<Gap> = [],
@@ -53,6 +54,29 @@ pub type Listing {
 
 // Returns the addresses, such as /css/site.css, in the order of their numbers.
 pub fn Listing.addresses(self) -> List<Text> { @address_numbers.keys() }
+
+// Returns a gap for each file that a later walk didn't find as this one did.
+pub fn Listing.differences(self, later: Listing) -> List<Gap> {
+  claim result.is_empty() == (self == later)
+
+  if self == later { return [] }
+  if not later.gaps.is_empty() { return later.gaps }
+
+  (before, after) = (@states(), later.states())
+  paths = Set.of(before.keys() + after.keys()).filter(path => before.get(path) != after.get(path))
+
+  // A release that has no files yet may have come or gone.
+  if paths.is_empty() { return [Gap { path: ".", reason: changed_meanwhile }] }
+  paths.map(path => Gap { path, reason: changed_meanwhile })
+}
+
+fn Listing.states(self) -> Map<Text, State> {
+  addresses = @addresses()
+  Map.of(
+    @names,
+    name => (@roots[name.release] + addresses[name.address], @inodes[name.inode].state),
+  )
+}
 
 // The folder that holds the releases.
 pub type Top { path: Path, pub readonly folder: io.Folder }
@@ -85,9 +109,9 @@ fn Top.leads_nowhere(self, path: Str) -> Bool {
 type Place { release: Size, address: Text, path: Text, above: Frozen<List<Text>> }
 
 pub fn list(top: Top, releases: [Text], scope: Scope = Scope {}) -> Listing {
-  var listing = Listing { scope }
-  for release, name in releases {
-    path = if scope.root is some(root) { "{name}/{root}" } else { name }
+  roots = releases.map(name => if scope.root is some(root) { "{name}/{root}" } else { name })
+  var listing = Listing { scope, roots }
+  for release, path in roots {
     listing.add_release(top, release, path) catch e { listing.add_gap(path, "{e.reason}") }
   }
 

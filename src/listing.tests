@@ -110,3 +110,29 @@ test "files on two disks are two files, though they have one number" {
   listing = listed_with(first => Metadata { ..first, device: first.device + 1 })
   expect listing.lines() == ["0 /x a/x", "1 /x b/x"] and listing.gaps.is_empty()
 }
+
+test "a later walk shows which files came, went or changed" {
+  for path in ["site/a/kept", "site/a/old", "site/a/x"] { Fs.files[path] = [] }
+  first = listed()
+  io.rename("site/a/old", "site/a/new")
+  io.open_to_write("site/a/x").add("1")
+  expect first.differences(listed())
+    == ["a/old", "a/x", "a/new"].map(path => Gap { path, reason: changed_meanwhile })
+}
+
+test "a later walk shows a new release or a new gap, though the files are the same" {
+  Fs.files["site/a/x"] = []
+  first = listed()
+  io.make_folders("site/b")
+  expect first.differences(listed()) == [Gap { path: ".", reason: changed_meanwhile }]
+  file_details.chmod("site/b", 0)
+  expect first.differences(listed()) == [Gap { path: "b", reason: "access is denied" }]
+}
+
+test "what isn't surveyed may change between walks" {
+  Fs.files["site/a/public/x"] = []
+  scope = Scope { root: "public", skipped: ["/feed"] }
+  first = list(Top.open("site"), ["a"], scope)
+  for path in ["site/a/public/feed", "site/a/build.log"] { Fs.files[path] = [] }
+  expect first.differences(list(Top.open("site"), ["a"], scope)).is_empty()
+}

@@ -17,28 +17,46 @@ pub data Survey {
 pub fn gather(folder: Path, log: [u8], scope: Scope) -> Survey {
   // No file and no gap is lost on the way.
   claim if succeeds {
-    last contents.identify returned identified
+    last contents.identify(_, walked) returned identified
       and result.files == identified.0
-      and last listing.list returned walked
-      and result.gaps == walked.gaps + identified.1
+      and (result.gaps == walked.gaps + identified.1 or walked.gaps.size + identified.1.size == 0)
+  }
+
+  claim before contents.identify(_, walked) { last listing.list returned first and first == walked }
+
+  // A survey is only complete if a walk after the reading found just what the one before it did.
+  claim if succeeds and result.gaps.is_empty() {
+    after contents.identify(_, walked) returned _ {
+      last listing.list returned again and again == walked
+    }
   }
 
   claim if succeeds { links_agree(result.files) }
 
   top = listing.Top.open(folder)
   logged = deployments.logged_names(log)
-
-  // Reports list releases in this order: as they first went live, and then the rest by name.
-  releases = top.release_names(logged).sorted_by(name => logged.find(name) else logged.size)
+  releases = releases_in(top, logged)
   history = History.of(logged, releases)
   listed = listing.list(top, releases, scope)
   (files, unread) = contents.identify(top.folder, listed)
+  var gaps = listed.gaps + unread
+
+  // A walk takes time, and misses whatever arrives or changes behind it.
+  if gaps.is_empty() {
+    gaps = listed.differences(listing.list(top, releases_in(top, logged), scope))
+  }
+
   Survey {
     releases,
     addresses: listed.addresses(),
     inode_paths: listed.inodes.map(inode => inode.path),
     files,
     history,
-    gaps: listed.gaps + unread,
+    gaps,
   }
+}
+
+// Reports list releases in this order: as they first went live, and then the rest by name.
+fn releases_in(top: listing.Top, logged: [Text]) -> List<Text> {
+  top.release_names(logged).sorted_by(name => logged.find(name) else logged.size)
 }

@@ -15,11 +15,11 @@ test "whichever call to the disk fails, the survey is right or says that it isn'
   whole = gather("site", "a\nb", Scope {})
   expect whole.files.size == 5 and whole.gaps.is_empty()
 
-  failing_call = each(0..=150)
+  failing_call = each(0..=300)
   Fs.failing_calls = [failing_call]
   surveyed = gather("site", "a\nb", Scope {}) catch io.Error(_) { return }
   expect surveyed == whole or not surveyed.gaps.is_empty()
-  if failing_call == 150 { expect not Fs.failing_calls.is_empty() }  // Every call has had its turn.
+  if failing_call == 300 { expect not Fs.failing_calls.is_empty() }  // Every call has had its turn.
 }
 
 test "releases come in the order that they first went live" {
@@ -48,7 +48,7 @@ test "if the site changes midway, the survey is of the site before or after, or 
   file_details.make_symlink("../common", "site/next/z")
   file_details.make_symlink("b/y", "site/spare")
   before = gather("site", "a\nb", Scope {})
-  turn = each(0..=50)
+  turn = each(0..=100)
   var meddler = each(
     Meddler { from: "site/a", to: "site/c", lookups_left: turn },
     Meddler { from: "site/next", to: "site/c", lookups_left: turn },
@@ -61,7 +61,7 @@ test "if the site changes midway, the survey is of the site before or after, or 
   after = gather("site", "a\nb", Scope {})
   expect surveyed == before or surveyed == after or not surveyed.gaps.is_empty()
   if turn == 0 { expect after != before }
-  if turn == 50 { expect after == before }  // Every lookup has had its turn.
+  if turn == 100 { expect after == before }  // Every lookup has had its turn.
 }
 
 test "a release that's renamed before it's looked up is a gap" {
