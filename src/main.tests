@@ -144,6 +144,23 @@ test "the report suggests retiring the time that has the most collisions" with s
   })
 }
 
+// Surveys a site whose build gives every file this time, and passes on the report's advice.
+fn expect_advice_to_retire(seconds: Int) {
+  build("a/x", "1", seconds)
+  build("b/x", "2", seconds)
+  build("b/y", "3", seconds)
+  first = survey_with("", "a\nb").stdout
+  expect first.contains("2 files to change")
+
+  advice = first.lines().last() else panic("the report has lines")
+  second = survey_with(advice, "a\nb")
+  expect second.stderr == "" and second.stdout.contains("3 files to change")
+}
+
+test "a time in milliseconds that was taken for seconds can be retired" with scenarios {
+  with_tool(() => expect_advice_to_retire(1_798_761_600_000))
+}
+
 test "a wrong folder or log is refused" with scenarios {
   refusal = "unchanged: the log ends with b, which isn't a release in site\n"
   with_tool(() => {
