@@ -161,6 +161,10 @@ test "a time in milliseconds that was taken for seconds can be retired" with sce
   with_tool(() => expect_advice_to_retire(1_798_761_600_000))
 }
 
+test "whatever time the report says to retire, --retire takes it" (seconds: Int) with scenarios {
+  with_tool(() => expect_advice_to_retire(seconds))
+}
+
 test "a wrong folder or log is refused" with scenarios {
   refusal = "unchanged: the log ends with b, which isn't a release in site\n"
   with_tool(() => {
