@@ -11,6 +11,7 @@ import ./listing { Gap, Scope }
 import ./report
 import ./script
 import ./survey
+import ./time_text { WrittenTime }
 
 // The survey changes no file, and has no other program do so.
 claim never uses files except [files.read]
@@ -29,7 +30,7 @@ data Options {
   log: cli.FileOrDash,  // the deployments, oldest first, with a release's name on each line
   root: Text?,  // the folder inside each release that the server serves, such as public
   skip: List<Text>,  // leave out an address and all that's below it, such as /uploads
-  retire: List<Moment>,  // let no file keep this time, such as the one that the build gives to all
+  retire: List<WrittenTime>,  // let no file keep this time, such as one the build gives to all
   now: Moment?,  // count new times back from this one, and not from the clock's
   format: Format = :report,  // print a report, JSON, or a shell script that sets the proposed times
   all: Bool,  // list every entry in the report, and not just the first ten of each kind
@@ -73,7 +74,7 @@ fn run(options: Options) -> Status {
   scope = Scope { root: options.root, skipped: options.skip }
   surveyed = survey.gather(options.releases.path(), log, scope)
   now = (options.now else Clock.now()).seconds()
-  analyzed = analysis.analyze(surveyed, now, options.retire.map(time => time.seconds()))
+  analyzed = analysis.analyze(surveyed, now, options.retire.map(time => time.seconds))
   output = match options.format {
     :report => report.text(surveyed, analyzed, options.all).into_bytes()
     :json => json_report.text(surveyed, analyzed).into_bytes()

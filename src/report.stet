@@ -1,12 +1,12 @@
 // The report for people to read.
 import printf
-import time
 import unicode
 import ./analysis { Analysis, Change, Churn, Collision }
 import ./deployments { Deployment }
 import ./replay { Step }
 import ./site { File, Time }
 import ./survey { Survey }
+import ./time_text { show_time }
 
 // How many entries a section shows, unless the user asks for them all.
 const short_list = 10
@@ -167,15 +167,3 @@ fn Writer.label(self, deployment: Deployment) -> Text {
 fn count(n: Int, noun: Str) -> Text { n.with_noun(noun, "{noun}s") }
 fn bytes(n: Int) -> Text { count(n, "byte") }
 fn addresses(n: Int) -> Text { n.with_noun("address", "addresses") }
-
-// A disk can hold times outside the years 0 to 9999. Those are shown in seconds, as `touch` takes
-// them.
-fn show_time(seconds: Time) -> Text {
-  if not time.min_millis / 1000 <= seconds <= time.max_millis / 1000 { return "@{seconds}" }
-  time.format(Moment.from_seconds(seconds)).replace(".000Z", "Z")
-}
-
-expect show_time(-1) == "1969-12-31T23:59:59Z"
-expect show_time(253_402_300_799) == "9999-12-31T23:59:59Z"
-expect show_time(253_402_300_800) == "@253402300800"
-expect show_time(Int.min_value()) == "@-9223372036854775808"
