@@ -65,6 +65,8 @@ fn versions_of(files: [File]) -> List<List<File>> {
       and every file in version { files.has(file) and file.content == version[0].content }
   }
 
+  claim are_distinct(result)
+
   files.group_by(file => file.content).values()
 }
 
@@ -153,7 +155,17 @@ spec fn shows_collisions(collisions: [Collision], files: [File]) -> Bool {
         any found in collisions { is_among(found.versions, a) and is_among(found.versions, b) }
       }
     }
-  }) and every found in collisions { is_real_collision(found.versions, files) }
+  })
+    and every found in collisions {
+      is_real_collision(found.versions, files) and are_distinct(found.versions)
+    }
+}
+
+// One content isn't shown as two versions.
+spec fn are_distinct(versions: [List<File>]) -> Bool {
+  every i in 0..versions.size {
+    every j in 0..i { versions[i].first()?.content != versions[j].first()?.content }
+  }
 }
 
 spec fn is_among(versions: [List<File>], file: File) -> Bool {

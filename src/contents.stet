@@ -19,6 +19,14 @@ pub fn identify(top: io.Folder, listed: Listing) -> (List<File>, List<Gap>) {
 
   claim links_agree(result.0)
 
+  // The files are described from the digests that were read, so `describe`'s claim covers them.
+  claim last read_chosen(_, inodes, _) returned digests
+    and inodes == listed.inodes
+    and last describe(walked, given) returned files
+    and walked == listed
+    and given == digests
+    and result.0 == files
+
   readings = read_chosen(top, listed.inodes, find_rivals(listed))
   (describe(listed, readings), unread(listed, readings))
 }

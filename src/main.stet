@@ -70,6 +70,14 @@ fn run(options: Options) -> Status {
       and result == if found.is_clean() { Status.clean } else { Status.findings }
   }
 
+  // The verdict is about the whole survey, and the script is given all of the changes.
+  claim before analysis.analyze(given, _, _) { last survey.gather returned seen and given == seen }
+  claim before script.write(changes, paths) {
+    last analysis.analyze(seen, _, _) returned found
+      and changes == found.changes
+      and paths == seen.inode_paths
+  }
+
   log = io.reader_or_stdin(options.log.path()).read_all()
   scope = Scope { root: options.root, skipped: options.skip }
   surveyed = survey.gather(options.releases.path(), log, scope)
