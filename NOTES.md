@@ -1,10 +1,15 @@
 # Notes
 
 ## Open questions about the spec
-- **How finely does the server compare times?** The program assumes whole seconds, as in `Last-Modified` and nginx's `ETag`. Proposed times are safe from collisions on a finer server too, but that server could send identical files again when their times differ within one second, which isn't reported.
+- **How finely does the server compare times?** The program assumes whole seconds, as in `Last-Modified` and nginx's `ETag`. Proposed times are safe from collisions on a finer server too, but that server could send identical files again when their times differ within one second, which isn't reported. The script can leave them so: a file keeps 09:00:00.25, and its copies get 09:00:00. The alternative is to compare and set fractions too.
 - **Where does the deployment order come from?** Folders don't record rollbacks, so the program reads a log that has one release's name on each line.
 - **Whose bytes are wasted?** There's no traffic log, so the figures are for one reader who asks for every address: one who visits after every deployment, and one who skips whichever deployments waste the most.
 - **Should the program set the times?** The spec says "proposes", so it never writes. It can print a shell script that does.
+- **Should an old script refuse to run?** It trusts that nothing has changed since the survey. If a release was rebuilt, it can give new contents the size and time of old ones. The alternative is to check each file first, so that it runs only once, and only on the surveyed disk.
+- **Do links inside releases go through `current`?** They're followed to where they lead today, and not to where they led when their release was live. So a collision at `latest -> ../current/monday.html` can be missed, with exit code 0. The alternatives are to be told which link is switched, or to call such a survey incomplete.
+- **Must the proposal be safe at addresses that were left out?** A changed time reaches every link to the file, so it can cause a collision below a `--skip` or outside `--root`. The alternative is to survey those too when choosing times.
+- **Should a time in the future be kept?** It's kept like any other, and given to the version's other copies. A server that sends the present in its place would send those files again. The alternative is to retire every time after now.
+- **Does RELEASES hold folders that aren't releases?** A `shared` that lacks the `--root` folder, or a closed `lost+found`, makes every survey incomplete, and no option leaves one out.
 
 ## Rules that must always hold
 1. If two retained releases have different contents behind the same size and time at an address, I'm told, however far apart they were deployed. The same goes for identical contents with different times. Nothing else is reported as either.
@@ -19,7 +24,7 @@
 - Every folder directly in RELEASES is a release, and is compared even if it was never deployed. A link there, such as `current`, is a release only if the log names it.
 - An address is a regular file's path below the release's root. Pipes, sockets, devices and dangling links have none.
 - Links are followed to where they lead today. One that leaves RELEASES, loops or leads to a folder above itself makes the survey incomplete, and so does a release that lacks the `--root` folder. A `--root` that has `..` in it is refused.
-- A name that's listed but has gone when it's looked up makes the survey incomplete. That includes any name directly in RELEASES, since it may have been a release.
+- A name that's listed but has gone when it's looked up makes the survey incomplete. That includes any name directly in RELEASES, since it may have been a release. So does a release or a surveyed file that comes, goes or changes between the survey's two walks, so an address that's always being rewritten needs `--skip`.
 - The log's blank lines, lines that start with `#`, and spaces around a name are ignored. A name that isn't retained is listed, and its deployment is left out of the replay. If the log is empty or its last name isn't retained, the program refuses to run.
 - A deployment is a rollback if its release first went live before the one that it replaces. Any other return is a redeploy.
 - A browser holds one version of an address, and keeps it while the address is gone. So going back to an older version is a needed download, unless the reader never got the newer one.
