@@ -1,14 +1,8 @@
 # Notes
 
 ## Open questions about the spec
-- **How finely does the server compare times?** The program assumes whole seconds, as in `Last-Modified` and nginx's `ETag`. Proposed times are safe from collisions on a finer server too, but that server could send identical files again when their times differ within one second, which isn't reported. The script can leave them so: a file keeps 09:00:00.25, and its copies get 09:00:00. The alternative is to compare and set fractions too.
-- **Where does the deployment order come from?** Folders don't record rollbacks, so the program reads a log that has one release's name on each line.
-- **Whose bytes are wasted?** There's no traffic log, so the figures are for one reader who asks for every address: one who visits after every deployment, and one who skips whichever deployments waste the most.
-- **Should the program set the times?** The spec says "proposes", so it never writes. It can print a shell script that does.
 - **Should an old script refuse to run?** It trusts that nothing has changed since the survey. If a release was rebuilt, it can give new contents the size and time of old ones. The alternative is to check each file first, so that it runs only once, and only on the surveyed disk.
 - **Do links inside releases go through `current`?** They're followed to where they lead today, and not to where they led when their release was live. So a collision at `latest -> ../current/monday.html` can be missed, with exit code 0. The alternatives are to be told which link is switched, or to call such a survey incomplete.
-- **Must the proposal be safe at addresses that were left out?** A changed time reaches every link to the file, so it can cause a collision below a `--skip` or outside `--root`. The alternative is to survey those too when choosing times.
-- **Should a time in the future be kept?** It's kept like any other, and given to the version's other copies. A server that sends the present in its place would send those files again. The alternative is to retire every time after now.
 - **Does RELEASES hold folders that aren't releases?** A `shared` that lacks the `--root` folder, or a closed `lost+found`, makes every survey incomplete, and no option leaves one out.
 
 ## Rules that must always hold
@@ -21,6 +15,11 @@
 7. The survey changes none of my files.
 
 ## Other rules that a user would notice
+- Times are compared in whole seconds, as in `Last-Modified` and nginx's `ETag`. Identical files whose times differ within one second aren't reported, and the script can leave them so.
+- The deployment order comes only from the log, which has one release's name on each line.
+- The program never sets a time. It prints a shell script that does.
+- Nothing is promised at an address below a `--skip` or outside `--root`. A changed time reaches every link to its file, so it can cause a collision there.
+- A time in the future is kept like any other, and given to the version's other copies.
 - Every folder directly in RELEASES is a release, and is compared even if it was never deployed. A link there, such as `current`, is a release only if the log names it.
 - An address is a regular file's path below the release's root. Pipes, sockets, devices and dangling links have none.
 - Links are followed to where they lead today. One that leaves RELEASES, loops or leads to a folder above itself makes the survey incomplete, and so does a release that lacks the `--root` folder. A `--root` that has `..` in it is refused.
@@ -28,7 +27,7 @@
 - The log's blank lines, lines that start with `#`, and spaces around a name are ignored. A name that isn't retained is listed, and its deployment is left out of the replay. If the log is empty or its last name isn't retained, the program refuses to run.
 - A deployment is a rollback if its release first went live before the one that it replaces. Any other return is a redeploy.
 - A browser holds one version of an address, and keeps it while the address is gone. So going back to an older version is a needed download, unless the reader never got the newer one.
-- Wasted bytes are the files' sizes on disk, without compression or headers.
+- Waste is counted for one reader who asks for every address: one who visits after every deployment, and one who skips whichever deployments waste the most. Its bytes are the files' sizes on disk, without compression or headers.
 - A version keeps the safe time that was live most recently. If it has none, it gets the latest free second up to now, with the more recently live version first. A time that hid a change is taken from every version that had it.
 - A change to a hard-linked file reaches all of its names, including any that weren't surveyed.
 - In JSON, a name's byte that isn't UTF-8 appears as the character U+10FE00 plus that byte. In the report it's U+FFFD, as is a control character.
