@@ -46,6 +46,23 @@ for folder in '' missing; do
   fi
 done
 
+# A script that was written before a correction mustn't hide it.
+for release in r2 r1; do
+  mkdir -p polls/r1 polls/r2
+  echo 'Polls close at 8' | tee polls/r1/index.html > polls/r2/index.html
+  touch -d 2026-11-02T09:00:00Z polls/r1/index.html
+  touch -d 2026-11-03T09:00:00Z polls/r2/index.html
+  echo r1 | expect_exit 1 "$PROGRAM" polls - --format script
+  mv out fix.sh
+
+  echo 'Polls close at 9' > "polls/$release/index.html"
+  touch -d 2026-11-02T09:00:00Z polls/r1/index.html
+  expect_exit 1 sh fix.sh polls
+  expect_text err "$release/index.html"
+  expect_text err 'survey again'
+  test "$(date -ur polls/r2/index.html +%F)" = 2026-11-03
+done
+
 # A disk may store another time than it's given, as ext4 does for any after the year 2446.
 touch -d @1000 site/?/x
 expect_exit 1 "$PROGRAM" site log --now 2727-01-01T00:00:00Z --format script
