@@ -1,7 +1,6 @@
 # Notes
 
 ## Open questions about the spec
-- **Should an old script refuse to run?** It trusts that nothing has changed since the survey. If a release was rebuilt, it can give new contents the size and time of old ones. The alternative is to check each file first, so that it runs only once, and only on the surveyed disk.
 - **Do links inside releases go through `current`?** They're followed to where they lead today, and not to where they led when their release was live. So a collision at `latest -> ../current/monday.html` can be missed, with exit code 0. The alternatives are to be told which link is switched, or to call such a survey incomplete.
 - **Does RELEASES hold folders that aren't releases?** A `shared` that lacks the `--root` folder, or a closed `lost+found`, makes every survey incomplete, and no option leaves one out.
 
@@ -13,6 +12,7 @@
 5. I can really set the proposed times: names that are links to one file get one time. And a site with nothing wrong is left alone.
 6. A survey that couldn't see everything never passes for a complete one.
 7. The survey changes none of my files.
+8. A script changes nothing if a surveyed file at an address that it would fix has changed before it starts.
 
 ## Other rules that a user would notice
 - Times are compared in whole seconds, as in `Last-Modified` and nginx's `ETag`. Identical files whose times differ within one second aren't reported, and the script can leave them so.

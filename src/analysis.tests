@@ -5,8 +5,9 @@ fn survey_of(files: [File], log: Str) -> Survey {
   releases: List<Text> = ["a", "b", "c"]
   Survey {
     releases,
+    roots: releases,
     addresses: ["/z", "/y", "/x"],
-    inode_paths: [],
+    states: [],
     files,
     history: deployments.History.of(deployments.logged_names(log), releases),
     gaps: [],

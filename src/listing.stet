@@ -43,7 +43,7 @@ fn Scope.skips(self, address: Str) -> Bool {
 
 pub type Listing {
   scope: Scope,
-  roots: List<Text>,  // the folder that each release serves, as a path below the top
+  pub readonly roots: List<Text>,  // the folder that each release serves, as a path below the top
   pub readonly names: List<Name> = [],
   pub readonly inodes: List<Inode> = [],
   pub readonly gaps: List<Gap> = [],

@@ -72,10 +72,8 @@ fn run(options: Options) -> Status {
 
   // The verdict is about the whole survey, and the script is given all of the changes.
   claim before analysis.analyze(given, _, _) { last survey.gather returned seen and given == seen }
-  claim before script.write(changes, paths) {
-    last analysis.analyze(seen, _, _) returned found
-      and changes == found.changes
-      and paths == seen.inode_paths
+  claim before script.write(changes, given) {
+    last analysis.analyze(seen, _, _) returned found and changes == found.changes and given == seen
   }
 
   log = io.reader_or_stdin(options.log.path()).read_all()
@@ -89,7 +87,7 @@ fn run(options: Options) -> Status {
     :script => {
       // A time that's safe among the files that were seen may collide with one that wasn't.
       if surveyed.gaps.first() is some(gap) { fail gap }
-      script.write(analyzed.changes, surveyed.inode_paths)
+      script.write(analyzed.changes, surveyed)
     }
   }
 

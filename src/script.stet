@@ -2,7 +2,10 @@
 import shlex
 import system
 import ./analysis { Change }
-import ./site { Time }
+import ./listing { State }
+import ./site { File, Time }
+import ./survey { Survey }
+import ./time_text { show_time }
 
 // The longest path that Linux takes in one call.
 const max_path_bytes = 4095
@@ -12,17 +15,38 @@ const paths_per_command = 100
 
 const preamble = """
   #!/bin/sh
-  # Sets the proposed times. Run it on the folder that was surveyed, before that changes.
+  # Sets the proposed times, unless a file at one of their addresses has changed since the survey.
+  # Run it once, on the folder that was surveyed.
   set -eu
   CDPATH= cd -P -- "$\{1:?name the releases folder}"
+  IFS='
+  '
+  is_stale=false
 
-  # With -h, touch neither creates a file nor follows a link that has replaced one. It succeeds
-  # even if the disk rounds the time or can't hold it, so the time is read back.
+  # Prints a line for the file that each path leads to: its device, inode, size and time, and when
+  # it last changed. Only the kernel sets that, so it shows a rewrite that keeps the rest.
+  states() \{ TZ=UTC0 stat -L -c '%d %i %s %Y %z' "$@"; }
+
+  refuse() \{ printf '%s has changed since the survey\\n' "$1" >&2; }
+
+  # Takes the lines that the survey saw and then their paths, and names each file that differs.
+  check() \{
+    surveyed=$1
+    shift
+    if found=$(states "$@") && [ "$found" = "$surveyed" ]; then return 0; fi
+    echo "$found" | for wanted in $surveyed; do
+      [ -e "$1" ] && read -r state && [ "$state" = "$wanted" ] || refuse "$1"
+      shift
+    done
+    return 1
+  }
+
+  # touch succeeds even if the disk rounds the time or can't hold it, so the time is read back.
   set_time() \{
     wanted=$1
     shift
-    touch -h -m -d "$wanted" "$@"
-    stored=$(stat -c @%Y "$@")
+    touch -c -m -d "$wanted" "$@"
+    stored=$(stat -L -c @%Y "$@")
     for each in $stored; do
       [ "$each" = "$wanted" ] || \{ echo "the disk stored the time $wanted as $each" >&2; exit 1; }
     done
@@ -31,31 +55,90 @@ const preamble = """
 
   """
 
-// The result is bytes, since a file's name needn't be UTF-8.
-pub fn write(changes: [Change], inode_paths: [Text]) -> List<u8> {
-  var script = Text(preamble)
-  for time, group in changes.group_by(change => change.to) {
-    inodes = Set.of(group.map(change => change.file.inode)).keys()
-    paths = inodes.map(inode => "./{inode_paths[inode]}")
-    for batch in paths.filter(path => path.size <= max_path_bytes).chunks(paths_per_command) {
-      script.add("{set_time(time, batch)}\n")
-    }
+const stop_if_stale = """
+  if $is_stale; then
+    echo 'no time was set: survey again, and run the new script' >&2
+    exit 1
+  fi
 
-    for path in paths.filter(path => path.size > max_path_bytes) {
-      script.add("{set_time_from_its_folder(time, path)}\n")
-    }
+
+  """
+
+// A file is checked and set by the path that its release serves it from, links and all, so that
+// what's set is what was checked. The result is bytes, since a file's name needn't be UTF-8.
+pub fn write(changes: [Change], surveyed: Survey) -> List<u8> {
+  // Each file that any release has at an address where a time changes is checked, and no other.
+  claim last check_commands(checked, _) returned _ and every file: File {
+    checked.has(file)
+      == (surveyed.files.has(file) and changes.any(change => change.file.address == file.address))
   }
 
+  addresses = Set.of(changes.map(change => change.file.address))
+  var script = Text(preamble)
+  script.add(check_commands(surveyed.files.filter(file => addresses.has(file.address)), surveyed))
+  script.add(stop_if_stale)
+  script.add(set_commands(changes, surveyed))
   system.raw_name_bytes(script)
 }
 
-fn set_time(time: Time, paths: [Text]) -> Text {
-  "set_time @{time}" + paths.map(path => " \\\n  {shlex.quote(path)}").join("")
+fn check_commands(files: [File], surveyed: Survey) -> Text {
+  var commands = ""
+  for batch in files.chunks(paths_per_command) {
+    var states = List<State>(), paths = List<Text>()
+    for file in batch {
+      (state, path) = (surveyed.states[file.inode], "./{surveyed.path_of(file)}")
+      if path.size <= max_path_bytes {
+        states.push(state)
+        paths.push(path)
+      } else {
+        found = from_its_folder(path, name => "states {shlex.quote(name)}")
+        commands.add("if [ \"$( {found} )\" != '{stat_line(state)}' ]; then\n")
+        commands.add("  refuse {shlex.quote(path)}\n  is_stale=true\nfi\n")
+      }
+    }
+
+    if not paths.is_empty() {
+      lines = states.map(stat_line).join("\n")
+      commands.add("check \\\n'{lines}'{arguments(paths)} || is_stale=true\n")
+    }
+  }
+
+  commands
 }
 
+// The line that the script's `states` prints for a file.
+fn stat_line(state: State) -> Text {
+  // The kernel's numbers are unsigned, and some disks use all 64 bits.
+  identity = "{u64.wrap(state.device)} {u64.wrap(state.number)}"
+  second = show_time(state.changed.seconds).replace("T", " ").replace("Z", "")
+  changed = "{second}.{state.changed.subsecond_nanos.zero_pad(9)} +0000"
+  "{identity} {state.size} {state.modified.seconds} {changed}"
+}
+
+fn set_commands(changes: [Change], surveyed: Survey) -> Text {
+  var commands = ""
+  for time, group in changes.group_by(change => change.to) {
+    by_inode = Map.of(group, change => (change.file.inode, change.file))
+    paths = by_inode.map((_, file) => "./{surveyed.path_of(file)}")
+    for batch in paths.filter(path => path.size <= max_path_bytes).chunks(paths_per_command) {
+      commands.add("{set_time(time, batch)}\n")
+    }
+
+    for path in paths.filter(path => path.size > max_path_bytes) {
+      commands.add("{from_its_folder(path, name => set_time(time, [name]))}\n")
+    }
+  }
+
+  commands
+}
+
+fn set_time(time: Time, paths: [Text]) -> Text { "set_time @{time}{arguments(paths)}" }
+
+fn arguments(paths: [Text]) -> Text { paths.map(path => " \\\n  {shlex.quote(path)}").join("") }
+
 // Goes down a folder at a time, in a subshell so that later commands still start from the top.
-fn set_time_from_its_folder(time: Time, path: Str) -> Text {
+fn from_its_folder(path: Str, command: fn(Text) -> Text) -> Text {
   names = path.split('/').map(name => "./{name}")
-  descent = names[1..names.size - 1].map(folder => "cd -P {shlex.quote(folder)}\n").join("")
-  "(\n{descent}{set_time(time, names.last_items(1))}\n)"
+  descent = names[1..names.size - 1].map(folder => "cd -P {shlex.quote(folder)} || exit\n")
+  "(\n{descent.join("")}{command(names[names.size - 1])}\n)"
 }

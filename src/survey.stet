@@ -1,17 +1,23 @@
 // Gathers what's on the disk and in the log. This and its two helpers are all that touch the site.
 import ./contents
 import ./deployments { History }
-import ./listing { Gap, Scope }
+import ./listing { Gap, Scope, State }
 import ./site { File, links_agree }
 
-// The numbers in a File are positions in `releases`, `addresses` and `inode_paths`.
+// The numbers in a File are positions in `releases`, `addresses` and `states`.
 pub data Survey {
   releases: List<Text>,
+  roots: List<Text>,  // the folder that each release serves
   addresses: List<Text>,
-  inode_paths: List<Text>,
+  states: List<State>,
   files: List<File>,
   history: History,
   gaps: List<Gap>,
+}
+
+// Returns the path below the releases folder that the server opens for a file. It may have links.
+pub fn Survey.path_of(self, file: File) -> Text {
+  "{@roots[file.release].trim_suffix("/")}{@addresses[file.address]}"
 }
 
 pub fn gather(folder: Path, log: [u8], scope: Scope) -> Survey {
@@ -48,8 +54,9 @@ pub fn gather(folder: Path, log: [u8], scope: Scope) -> Survey {
 
   Survey {
     releases,
+    roots: listed.roots,
     addresses: listed.addresses(),
-    inode_paths: listed.inodes.map(inode => inode.path),
+    states: listed.inodes.map(inode => inode.state),
     files,
     history,
     gaps,

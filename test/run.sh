@@ -29,16 +29,35 @@ touch -d @1000.75 site/b/x
 expect_exit 1 "$PROGRAM" site log
 expect_text out 'Changed but looks unchanged: 1 collision'
 
-# The script fails if any one of its commands does, or if it isn't given the folder.
-expect_exit 1 "$PROGRAM" site log --format script
-mv out fix.sh
+# The script fails if a file is missing, if any one of its commands fails, or if it isn't given the
+# folder.
+write_script() {
+  touch -d @1000 site/?/x
+  expect_exit 1 "$PROGRAM" site log --format script "$@"
+  mv out fix.sh
+}
+
+mkdir failing
+cat > failing/touch << END
+#!/bin/sh
+$(command -v touch) "\$@"
+case \$* in *"\$FAIL_AT"*) exit 1 ;; esac
+END
+chmod +x failing/touch
+
 for release in a b; do
+  write_script
   mv "site/$release/x" aside
   expect_exit 1 sh fix.sh site
   expect_text err "$release/x"
   test ! -e "site/$release/x"
   mv aside "site/$release/x"
+
+  write_script
+  expect_exit 1 env PATH="$PWD/failing:$PATH" FAIL_AT="$release/x" sh fix.sh site
+  test ! -s err
 done
+write_script
 for folder in '' missing; do
   if (cd site && sh ../fix.sh $folder 2> ../err); then
     echo "the script succeeded on the folder '$folder'"
@@ -56,17 +75,16 @@ for release in r2 r1; do
   mv out fix.sh
 
   echo 'Polls close at 9' > "polls/$release/index.html"
-  touch -d 2026-11-02T09:00:00Z polls/r1/index.html
+  if [ "$release" = r1 ]; then touch -d 2026-11-02T09:00:00Z polls/r1/index.html; fi
+  ls -lR --full-time polls > before
   expect_exit 1 sh fix.sh polls
   expect_text err "$release/index.html"
   expect_text err 'survey again'
-  test "$(date -ur polls/r2/index.html +%F)" = 2026-11-03
+  ls -lR --full-time polls | cmp - before
 done
 
 # A disk may store another time than it's given, as ext4 does for any after the year 2446.
-touch -d @1000 site/?/x
-expect_exit 1 "$PROGRAM" site log --now 2727-01-01T00:00:00Z --format script
-mv out fix.sh
+write_script --now 2727-01-01T00:00:00Z
 touch -d 2727-01-01T00:00:00Z probe
 if [ "$(date -ur probe +%Y)" = 2727 ]; then
   expect_exit 0 sh fix.sh site
@@ -124,8 +142,15 @@ for release in a b; do (
   echo "$release" > x
   touch -d @1 x
 ) done
-expect_exit 1 "$PROGRAM" site log --format script
-sh out site
+write_script
+for shell in sh $(command -v bash); do
+  mv "site/a/$(seq -f %0200g 1)" aside
+  expect_exit 1 "$shell" fix.sh site
+  expect_text err "a/$(seq -s / -f %0200g 25)/x has changed"
+  expect_text err 'survey again'
+  mv aside "site/a/$(seq -f %0200g 1)"
+done
+TZ=EST5 sh fix.sh site
 expect_exit 0 "$PROGRAM" site log
 
 ln -s "$PWD/log" site/a/outside

@@ -1,11 +1,13 @@
 #!/usr/bin/env python3
 """Runs the proposed script on files with any names, at any depth, in each shell. It has to give
-every file its proposed time and change no other, or fail if the disk can't hold those times."""
+every file its proposed time and change no other, or fail if the disk can't hold those times. A
+script that was written before one of those files was rewritten has to name it, and fail."""
 import json
 import os
 import random
 import shutil
 import subprocess
+import time
 
 SHELLS = [shell for shell in ["sh", "bash"] if shutil.which(shell)]
 NAME_BYTES = [byte for byte in range(1, 256) if byte != ord("/")]
@@ -51,6 +53,13 @@ def open_file(names):
     return file
 
 
+def rewrite(names):
+    time.sleep(0.02)  # Some kernels give one time to all the changes in a tick of their clock.
+    with open_file(names) as file:
+        file.write(b"c")
+        os.utime(file.fileno(), (1, 1))
+
+
 def names_in(address):
     """Undoes the JSON report's spelling of bytes that aren't UTF-8."""
     escapes = {0x10FE00 + byte: 0xDC00 + byte for byte in range(128, 256)}
@@ -86,6 +95,13 @@ for seed in range(120):
         expected[change["release"], names_in(change["address"])] = change["to"]
 
     shell = [rng.choice(SHELLS), "-s", site]
+    if seed % 5 == 0 and json.loads(report)["changes"]:
+        release, names = rng.choice([name for name, seconds in expected.items() if seconds != 1])
+        rewrite([site, release, *names])
+        refusal = subprocess.run(shell, input=script, stderr=subprocess.PIPE)
+        assert refusal.returncode == 1 and b"/".join([release.encode(), *names]) in refusal.stderr
+        script = subprocess.run(command + ["script"], input=b"a\nb", stdout=subprocess.PIPE).stdout
+
     code = subprocess.run(shell, input=script, env=COARSE if is_coarse else None).returncode
     if not all(can_hold(seconds, is_coarse) for seconds in expected.values() if seconds != 1):
         assert code == 1
