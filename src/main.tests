@@ -198,6 +198,24 @@ test "--root and --skip choose what's surveyed" with scenarios {
   })
 }
 
+test "a link through current makes the survey incomplete, unless it's skipped" with scenarios {
+  reason = "it goes through current, which may have led elsewhere"
+  with_tool(() => {
+    build("r1/monday.html", "Mon", 1)
+    build("r2/tuesday.html", "Tue", 1)
+    file_details.make_symlink("r2", "site/current")
+    file_details.make_symlink("../current/monday.html", "site/r1/latest")
+    file_details.make_symlink("../current/tuesday.html", "site/r2/latest")
+    result = survey_with("", "r1\nr2")
+    expect result.exit_code == 3 and result.stdout.contains("INCOMPLETE: 2 paths")
+    expect result.stdout.contains("  r1/latest: {reason}\n  r2/latest: {reason}\n")
+
+    stderr = "unchanged: no script, as the survey is incomplete: r1/latest: {reason}\n"
+    expect survey_with("--format script", "r1\nr2") == CommandResult { exit_code: 3, stderr }
+    expect survey_with("--skip /latest", "r1\nr2").exit_code == 0
+  })
+}
+
 test "--retire keeps a new build from reviving a time that was fixed" with scenarios {
   with_tool(() => {
     // Both of these had time 1 until the last fix, and some browsers still hold them that way.
