@@ -1,7 +1,7 @@
 # Notes
 
 ## Open questions about the spec
-- **Do links inside releases go through `current`?** They're followed to where they lead today, and not to where they led when their release was live. So a collision at `latest -> ../current/monday.html` can be missed, with exit code 0. The alternatives are to be told which link is switched, or to call such a survey incomplete.
+- **May the log name `current`?** A link that the log names is taken for a release that has always led where it does today, so links through it are followed. If such a link is switched, a collision can be missed. The alternative is to let no link be a release.
 - **Does RELEASES hold folders that aren't releases?** A `shared` that lacks the `--root` folder, or a closed `lost+found`, makes every survey incomplete, and no option leaves one out.
 
 ## Rules that must always hold
@@ -13,6 +13,7 @@
 6. A survey that couldn't see everything never passes for a complete one.
 7. The survey changes none of my files.
 8. A script changes nothing if a surveyed file at an address that it would fix has changed before it starts.
+9. A survey that depends on where `current` leads today never passes for a complete one.
 
 ## Other rules that a user would notice
 - Times are compared in whole seconds, as in `Last-Modified` and nginx's `ETag`. Identical files whose times differ within one second aren't reported, and the script can leave them so.
@@ -22,7 +23,8 @@
 - A time in the future is kept like any other, and given to the version's other copies.
 - Every folder directly in RELEASES is a release, and is compared even if it was never deployed. A link there, such as `current`, is a release only if the log names it.
 - An address is a regular file's path below the release's root. Pipes, sockets, devices and dangling links have none.
-- Links are followed to where they lead today. One that leaves RELEASES, loops or leads to a folder above itself makes the survey incomplete, and so does a release that lacks the `--root` folder. A `--root` that has `..` in it is refused.
+- A link, a `--root` folder or a logged release whose way meets an unlogged link directly in RELEASES is a gap, which names the first such link. If `current` itself isn't there, a link through it just dangles.
+- Other links are followed to where they lead today. One that leaves RELEASES, loops or leads to a folder above itself makes the survey incomplete, and so does a release that lacks the `--root` folder. A `--root` that has `..` in it is refused.
 - A name that's listed but has gone when it's looked up makes the survey incomplete. That includes any name directly in RELEASES, since it may have been a release. So does a release or a surveyed file that comes, goes or changes between the survey's two walks, so an address that's always being rewritten needs `--skip`.
 - The log's blank lines, lines that start with `#`, and spaces around a name are ignored. A name that isn't retained is listed, and its deployment is left out of the replay. If the log is empty or its last name isn't retained, the program refuses to run.
 - A deployment is a rollback if its release first went live before the one that it replaces. Any other return is a redeploy.

@@ -14,7 +14,7 @@ fn top() -> io.Folder { io.Folder.open_to_read("site") }
 
 fn listed() -> Listing {
   site = listing.Top.open("site")
-  listing.list(site, site.release_names([]))
+  listing.list(site, site.release_names())
 }
 
 test "files are told apart by their last byte, and times are cut to seconds" {

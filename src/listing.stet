@@ -3,6 +3,7 @@ import file_details
 import io
 import system { FileTime }
 import unix { Metadata }
+import ./links { Unlogged }
 
 // The parts of a file's metadata that a write moves. Build tools can put `modified` back, but only
 // the kernel sets `changed`.
@@ -78,23 +79,24 @@ fn Listing.states(self) -> Map<Text, State> {
   )
 }
 
-// The folder that holds the releases.
-pub type Top { path: Path, pub readonly folder: io.Folder }
+// The folder that holds the releases, and the names that the log has for them.
+pub type Top { path: Path, pub readonly folder: io.Folder, logged: Set<Text> }
 
-pub fn Top.open(path: Path) -> Top { Top { path, folder: io.Folder.open_to_read(path) } }
+pub fn Top.open(path: Path, logged: [Text] = []) -> Top {
+  Top { path, folder: io.Folder.open_to_read(path), logged: Set.of(logged) }
+}
 
 // Every folder is a release. A link, such as `current`, is one only if the log names it.
-pub fn Top.release_names(self, logged: [Text]) -> List<Text> {
+pub fn Top.release_names(self) -> List<Text> {
   // `@folder.list()` would silently leave out a release that's renamed before it's looked up. A
   // name that may be a release is kept, so that the walk either surveys it or notes a gap.
   @folder.list_names().filter(name => {
     found = file_details.metadata_in(@folder, name) else return true
-    found.kind is :folder | :unknown or (found.kind is :link and logged.has(name))
+    found.kind is :folder | :unknown or (found.kind is :link and @logged.has(name))
   })
 }
 
-// Returns where a path leads, as a path below the top that has no links in it.
-fn Top.resolve(self, path: Str) -> Text { file_details.resolve_inside_text(@path, path, :follow) }
+fn Top.resolve(self, path: Str) -> Text { links.resolve(@path, @folder, @logged, path) }
 
 // `resolve` reports some disk errors as a missing target, so this asks the kernel directly. A link
 // that has itself gone isn't a dangling one: it may have been renamed, and still be served.
@@ -119,8 +121,12 @@ pub fn list(top: Top, releases: [Text], scope: Scope = Scope {}) -> Listing {
 }
 
 fn Listing.add_release(edit self, top: Top, release: Size, path: Str) {
-  resolved = top.resolve(path) catch io.Error { reason: :denied, .. } {
-    return @add_gap(path, out_of_reach)
+  resolved = top.resolve(path) catch e {
+    match e {
+      Unlogged(link) => return @add_gap(path, link.reason())
+      io.Error { reason: :denied, .. } => return @add_gap(path, out_of_reach)
+      io.Error(failure) => fail failure
+    }
   }
 
   @add_folder(top, Place { release, address: "", path: resolved, above: Frozen.of([]) })
@@ -153,13 +159,14 @@ fn Listing.add_entry(edit self, top: Top, place: Place, found: Metadata?) {
 // A server follows a link, and sends the size and time of what it finds.
 fn Listing.add_link(edit self, top: Top, place: Place) {
   target = top.resolve(place.path) catch e {
-    match e.reason {
-      :missing | :not_folder => {
+    match e {
+      Unlogged(link) => return @add_gap(place.path, link.reason())
+      io.Error { reason: :missing | :not_folder, .. } => {
         if top.leads_nowhere(place.path) { return }
         return @add_gap(place.path, "it couldn't be followed")
       }
-      :denied => return @add_gap(place.path, out_of_reach)
-      else => fail e
+      io.Error { reason: :denied, .. } => return @add_gap(place.path, out_of_reach)
+      io.Error(failure) => fail failure
     }
   }
 

@@ -4,7 +4,7 @@ with Fs, Disk, FileInfo, FileControl = FakeDisk.new()
 
 fn listed() -> Listing {
   top = Top.open("site")
-  list(top, top.release_names([]))
+  list(top, top.release_names())
 }
 
 // Describes each name as "release address inode's path".
@@ -65,11 +65,30 @@ test "a link is a release only if the log names it" {
   file_details.make_symlink("a", "site/b")
   file_details.make_symlink("a", "site/current")
   file_details.make_symlink("/", "site/far")
-  top = Top.open("site")
-  releases = top.release_names(["b", "far"])
+  top = Top.open("site", ["b", "far"])
+  releases = top.release_names()
   expect releases == ["a", "b", "far"]
   expect list(top, releases).lines() == ["0 /x a/x", "1 /x a/x"]
   expect list(top, releases).gaps == [Gap { path: "far", reason: out_of_reach }]
+}
+
+test "a root, or a release that's a link, can't go through a link that the log doesn't name" {
+  Fs.files["site/a/public/x"] = []
+  io.make_folders("site/c")
+  file_details.make_symlink("a", "site/live")
+  file_details.make_symlink("live", "site/b")
+  file_details.make_symlink("/here/site/live/public", "site/c/public")
+  listing = list(Top.open("site", ["b"]), ["a", "b", "c"], Scope { root: "public" })
+  reason = "it goes through live, which may have led elsewhere"
+  expect listing.lines() == ["0 /x a/public/x"]
+  expect listing.gaps == ["b/public", "c/public"].map(path => Gap { path, reason })
+}
+
+test "a chain of links is followed as far as Linux follows one" {
+  Fs.files["site/a/0"] = []
+  site = io.Folder.open_to_edit("site")
+  for n in 1..=41 { file_details.make_symlink_below(site, "a/{n}", "{n - 1}") }
+  expect listed().names.size == 41 and listed().gaps.map(gap => gap.path) == ["a/41"]
 }
 
 // Lists a/x as it is, and then b/x, of which the disk says whatever `describe` makes of a/x.

@@ -39,8 +39,8 @@ pub fn gather(folder: Path, log: [u8], scope: Scope) -> Survey {
 
   claim if succeeds { links_agree(result.files) }
 
-  top = listing.Top.open(folder)
   logged = deployments.logged_names(log)
+  top = listing.Top.open(folder, logged)
   releases = releases_in(top, logged)
   history = History.of(logged, releases)
   listed = listing.list(top, releases, scope)
@@ -65,5 +65,5 @@ pub fn gather(folder: Path, log: [u8], scope: Scope) -> Survey {
 
 // Reports list releases in this order: as they first went live, and then the rest by name.
 fn releases_in(top: listing.Top, logged: [Text]) -> List<Text> {
-  top.release_names(logged).sorted_by(name => logged.find(name) else logged.size)
+  top.release_names().sorted_by(name => logged.find(name) else logged.size)
 }

@@ -22,6 +22,18 @@ test "whichever call to the disk fails, the survey is right or says that it isn'
   if failing_call == 300 { expect not Fs.failing_calls.is_empty() }  // Every call has had its turn.
 }
 
+test "whichever call to the disk fails, a link through current doesn't pass" {
+  Fs.files["site/a/x"] = []
+  file_details.make_symlink("a", "site/current")
+  file_details.make_symlink("/here/site/current/x", "site/a/hop")
+  file_details.make_symlink("hop", "site/a/latest")
+  failing_call = each(0..=100)
+  Fs.failing_calls = [failing_call]
+  surveyed = gather("site", "a", Scope { skipped: ["/hop"] }) catch io.Error(_) { return }
+  expect not surveyed.gaps.is_empty() and not surveyed.addresses.has("/latest")
+  if failing_call == 100 { expect not Fs.failing_calls.is_empty() }  // Every call has had its turn.
+}
+
 test "releases come in the order that they first went live" {
   for release in ["a", "r10", "r9"] { Fs.files["site/{release}/x"] = [] }
   expect gather("site", "r9\nr10\nr9", Scope {}).releases == ["r9", "r10", "a"]

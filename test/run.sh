@@ -157,6 +157,20 @@ ln -s "$PWD/log" site/a/outside
 expect_exit 3 "$PROGRAM" site log
 expect_text out 'a/outside: it leads out of the releases folder'
 
+# An absolute link may spell the folder as the command line did, and may have its name twice.
+# Another site's `current` isn't this one's.
+mkdir -p www disk/a other/www
+ln -s ../disk www/www
+ln -s a disk/current
+ln -s "$(pwd -P)/www/www/current/www/x" disk/a/ours
+ln -s "$(pwd -P)/other/www/current/x" disk/a/theirs
+(
+  cd www
+  echo a | expect_exit 3 "$PROGRAM" www -
+  expect_text out 'a/ours: it goes through current'
+  expect_text out 'a/theirs: it leads out of the releases folder'
+)
+
 expect_exit 2 "$PROGRAM" missing log
 expect_text err 'no such file or folder'
 
