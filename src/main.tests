@@ -216,6 +216,92 @@ test "a link through current makes the survey incomplete, unless it's skipped" w
   })
 }
 
+fn build_site_with_shared() {
+  build("r1/public/index.html", "Polls close at 8\n", 1)
+  build("r2/public/index.html", "Polls close at 10\n", 1)
+  build("shared/app.log", "started\n", 1)
+}
+
+test "an ignored folder isn't a release, so it needs no --root folder" with scenarios {
+  stdout = """
+    Surveyed 2 files at 1 address in 2 releases. The live one is r2.
+
+    Changed but looks unchanged: 0 collisions
+
+    Unchanged but looks changed: 0 addresses
+
+    Replay, for a reader who fetches every address after every deployment
+      #  release    downloads  needless  wasted bytes  stale
+      1  r1                 1         0             0      0
+      2  r2                 1         0             0      0
+      Wasted: 0 bytes. With the unluckiest skips at each address: 0 bytes.
+
+    Proposed times: 0 files to change
+
+    """
+  options = "--root public --ignore shared"
+  with_tool(() => {
+    build_site_with_shared()
+    expect survey_with(options, "r1\nr2\n") == CommandResult { exit_code: 0, stdout }
+    script = survey_with("{options} --format script", "r1\nr2\n")
+    expect script.exit_code == 0 and script.stdout.starts_with("#!/bin/sh")
+  })
+}
+
+test "--ignore takes whole names, any number of times, whether or not they're there"
+    with scenarios {
+  findings = `"collisions":[],"churn":[],"replay":[`
+  counts = `"downloads":1,"needless":0,"wasted_bytes":0,"stale":0}`
+  steps = `{"number":1,"release":"r1","kind":"new",`
+    + counts
+    + `,{"number":2,"release":"r2","kind":"new",`
+    + counts
+  ending = `],"wasted_bytes":0,"most_wasted_bytes":0,"changes":[]}` + "\n"
+  with_gap = `{"releases":["r1","r2","shared-cache"],"live":"r2","not_retained":[],`
+    + `"gaps":[{"path":"shared-cache/public","reason":"no such file or folder"}],`
+    + "{findings}{steps}{ending}"
+  rollback = `{"number":3,"release":"r1","kind":"rollback",` + counts
+  complete = `{"releases":["r1","r2"],"live":"r1","not_retained":[],"gaps":[],`
+    + "{findings}{steps},{rollback}{ending}"
+
+  one = "--root public --ignore shared"
+  three = "{one} --ignore shared-cache --ignore lost+found"
+  with_tool(() => {
+    build_site_with_shared()
+    build("shared-cache/x", "x\n", 1)
+    expect survey_with("{one} --format json", "r1\nr2\n")
+      == CommandResult { exit_code: 3, stdout: with_gap }
+    expect survey_with("{three} --format json", "r1\nr2\nr1\n")
+      == CommandResult { exit_code: 0, stdout: complete }
+
+    script = survey_with("{one} --format script", "r1\nr2\n")
+    expect script.exit_code == 3 and script.stdout == "" and script.stderr.contains("shared-cache")
+  })
+}
+
+test "--ignore leaves in a release's own folder of that name" with scenarios {
+  with_tool(() => {
+    build("r1/index.html", "Polls close at 8\n", 1)
+    build("r1/shared/site.css", "body \{ color: black }\n", 1)
+    alone = survey_with("", "r1\n")
+    expect alone.exit_code == 0
+    expect alone.stdout.starts_with("Surveyed 2 files at 2 addresses in 1 release.")
+
+    build("shared/index.html", "Polls close at 9\n", 1)
+    expect survey_with("--ignore shared", "r1\n") == alone
+  })
+}
+
+test "a name that's anywhere in the log can't be ignored" with scenarios {
+  name = each("r0", "r1", "r2")
+  options = "--root public --ignore shared --ignore {name} --format {each(Format.all).name}"
+  stderr = "unchanged: the log names {name}, so --ignore can't leave it out\n"
+  with_tool(() => {
+    build_site_with_shared()
+    expect survey_with(options, "r0\nr1\nr2\n") == CommandResult { exit_code: 2, stderr }
+  })
+}
+
 test "--retire keeps a new build from reviving a time that was fixed" with scenarios {
   with_tool(() => {
     // Both of these had time 1 until the last fix, and some browsers still hold them that way.
