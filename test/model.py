@@ -24,6 +24,7 @@ class Site:
     root: str
     skipped: list
     retired: list
+    ignored: list  # folders that aren't releases, though releases and "current" may link to them
 
     def releases(self):
         return RELEASES + ["current"] * ("current" in self.log)
@@ -32,7 +33,7 @@ class Site:
         return any(f"{address}/".startswith(f"/{each.strip('/')}/") for each in self.skipped)
 
 
-def plan(folder, rng):
+def plan(folder, rng, ignored):
     log = rng.choices(RELEASES, k=rng.randint(1, 6))
     for name in rng.choices(["gone", "gone", "current"], k=rng.choice([0, 0, 1, 2])):
         log.insert(rng.randrange(len(log)), name)
@@ -42,6 +43,7 @@ def plan(folder, rng):
         root=rng.choice(["", "", "public", "out/www/"]),
         skipped=rng.sample(SKIPS, rng.choice([0, 0, 1, 2])),
         retired=rng.sample(range(-1, 4), rng.choice([0, 0, 1, 3])),
+        ignored=ignored,
     )
 
 
@@ -51,8 +53,9 @@ def link(target, path):
 
 def build(site, rng):
     made, folders = [], []
-    for release in RELEASES:
-        top = os.path.normpath(f"{site.folder}/{release}/{site.root}")
+    for release in site.ignored + RELEASES:
+        root = site.root if release in RELEASES else rng.choice([site.root, "store"])
+        top = os.path.normpath(f"{site.folder}/{release}/{root}")
         os.makedirs(top)
         paths = [top + address for address in FILES]
         if folders and rng.random() < 0.15:
@@ -79,7 +82,7 @@ def build(site, rng):
                     file.write(rng.choice(CONTENTS))
                 os.utime(path, ns=(0, rng.randrange(-10**9, 4 * 10**9)))
                 made.append(path)
-    os.symlink(rng.choice(RELEASES), f"{site.folder}/current")
+    os.symlink(rng.choice(site.ignored + RELEASES), f"{site.folder}/current")
 
 
 def serve(site):
@@ -144,6 +147,8 @@ def run(site, form):
         command += ["--root", site.root]
     for address in site.skipped:
         command += ["--skip", address]
+    for name in site.ignored:
+        command += ["--ignore", name]
     for seconds in site.retired:
         command += ["--retire", show(seconds)]
     return subprocess.run(command, input="\n".join(site.log).encode(), stdout=subprocess.PIPE)
@@ -214,10 +219,10 @@ def check_proposal(report, before, after, retired):
     }
 
 
-for seed in range(1000):
+for seed in range(1200):
     print("seed", seed)
     rng = random.Random(seed)
-    site = plan(f"site{seed}", rng)
+    site = plan(f"site{seed}", rng, ignored=["shared", "r"] if seed >= 1000 else [])
     build(site, rng)
     before = serve(site)
     result = run(site, "json")
