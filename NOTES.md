@@ -2,7 +2,7 @@
 
 ## Open questions about the spec
 - **May the log name `current`?** A link that the log names is taken for a release that has always led where it does today, so links through it are followed. If such a link is switched, a collision can be missed. The alternative is to let no link be a release.
-- **Does RELEASES hold folders that aren't releases?** A `shared` that lacks the `--root` folder, or a closed `lost+found`, makes every survey incomplete, and no option leaves one out.
+- **What if the log names an `--ignore` NAME that matches no folder?** Such a NAME should do nothing, but a logged one should be refused. The program refuses it, with exit code 2. The alternative is to treat it as a release that's no longer retained.
 
 ## Rules that must always hold
 1. If two retained releases have different contents behind the same size and time at an address, I'm told, however far apart they were deployed. The same goes for identical contents with different times. Nothing else is reported as either.
@@ -14,6 +14,7 @@
 7. The survey changes none of my files.
 8. A script changes nothing if a surveyed file at an address that it would fix has changed before it starts.
 9. A survey that depends on where `current` leads today never passes for a complete one.
+10. `--ignore` never hides a deployed release, or a file that one serves.
 
 ## Other rules that a user would notice
 - Times are compared in whole seconds, as in `Last-Modified` and nginx's `ETag`. Identical files whose times differ within one second aren't reported, and the script can leave them so.
@@ -21,7 +22,7 @@
 - The program never sets a time. It prints a shell script that does.
 - Nothing is promised at an address below a `--skip` or outside `--root`. A changed time reaches every link to its file, so it can cause a collision there.
 - A time in the future is kept like any other, and given to the version's other copies.
-- Every folder directly in RELEASES is a release, and is compared even if it was never deployed. A link there, such as `current`, is a release only if the log names it.
+- Every folder directly in RELEASES is a release unless `--ignore` names it, and is compared even if it was never deployed. A link there, such as `current`, is a release only if the log names it, and ignoring it doesn't excuse the links that go through it.
 - An address is a regular file's path below the release's root. Pipes, sockets, devices and dangling links have none.
 - A link, a `--root` folder or a logged release whose way meets an unlogged link directly in RELEASES is a gap, which names the first such link. If `current` itself isn't there, a link through it just dangles.
 - Other links are followed to where they lead today. One that leaves RELEASES, loops or leads to a folder above itself makes the survey incomplete, and so does a release that lacks the `--root` folder. A `--root` that has `..` in it is refused.

@@ -14,7 +14,7 @@ pub data History {
   missing: List<Text>,  // names in the log that aren't retained releases
 }
 
-pub type LogError = empty | live_release_missing(Text)
+pub type LogError = empty | live_release_missing(Text) | names_ignored(Text)
 
 // Returns the release that each entry of the log names, oldest first.
 pub fn logged_names(log: [u8]) -> List<Text> {

@@ -30,6 +30,7 @@ data Options {
   log: cli.FileOrDash,  // the deployments, oldest first, with a release's name on each line
   root: Text?,  // the folder inside each release that the server serves, such as public
   skip: List<Text>,  // leave out an address and all that's below it, such as /uploads
+  ignore: List<Text>,  // a folder in RELEASES that isn't a release, such as shared
   retire: List<WrittenTime>,  // let no file keep this time, such as one the build gives to all
   now: Moment?,  // count new times back from this one, and not from the clock's
   format: Format = :report,  // print a report, JSON, or a shell script that sets the proposed times
@@ -45,6 +46,7 @@ Options is cli.Cli {
   log as "LOG",
   root as "--root FOLDER",
   skip as "--skip ADDRESS",
+  ignore as "--ignore NAME",
   retire as "--retire TIME",
   now as "--now TIME",
   format as "--format"
@@ -78,7 +80,7 @@ fn run(options: Options) -> Status {
 
   log = io.reader_or_stdin(options.log.path()).read_all()
   scope = Scope { root: options.root, skipped: options.skip }
-  surveyed = survey.gather(options.releases.path(), log, scope)
+  surveyed = survey.gather(options.releases.path(), log, scope, options.ignore)
   now = (options.now else Clock.now()).seconds()
   analyzed = analysis.analyze(surveyed, now, options.retire.map(time => time.seconds))
   output = match options.format {
@@ -110,6 +112,8 @@ fn main() -> u8 {
         :failed,
         "the log ends with {name}, which isn't a release in {options.releases.text()}",
       )
+      deployments.LogError(:names_ignored(name)) =>
+        complain(:failed, "the log names {name}, so --ignore can't leave it out")
       Gap(gap) =>
         complain(:incomplete, "no script, as the survey is incomplete: {gap.path}: {gap.reason}")
     }

@@ -1,4 +1,4 @@
-// Gathers what's on the disk and in the log. This and its two helpers are all that touch the site.
+// Gathers what's on the disk and in the log. This and its helpers are all that touch the site.
 import ./contents
 import ./deployments { History }
 import ./listing { Gap, Scope, State }
@@ -20,7 +20,7 @@ pub fn Survey.path_of(self, file: File) -> Text {
   "{@roots[file.release].trim_suffix("/")}{@addresses[file.address]}"
 }
 
-pub fn gather(folder: Path, log: [u8], scope: Scope) -> Survey {
+pub fn gather(folder: Path, log: [u8], scope: Scope, ignored: [Text] = []) -> Survey {
   // No file and no gap is lost on the way.
   claim if succeeds {
     last contents.identify(_, walked) returned identified
@@ -39,9 +39,18 @@ pub fn gather(folder: Path, log: [u8], scope: Scope) -> Survey {
 
   claim if succeeds { links_agree(result.files) }
 
+  // A release that was ever deployed can't be ignored.
+  claim if succeeds {
+    last deployments.logged_names returned names and every name in names { not ignored.has(name) }
+  }
+
   logged = deployments.logged_names(log)
+  if logged.first_where(each => ignored.has(each)) is some(name) {
+    fail deployments.LogError.names_ignored(name)
+  }
+
   top = listing.Top.open(folder, logged)
-  releases = releases_in(top, logged)
+  releases = releases_in(top, logged, ignored)
   history = History.of(logged, releases)
   listed = listing.list(top, releases, scope)
   (files, unread) = contents.identify(top.folder, listed)
@@ -49,7 +58,7 @@ pub fn gather(folder: Path, log: [u8], scope: Scope) -> Survey {
 
   // A walk takes time, and misses whatever arrives or changes behind it.
   if gaps.is_empty() {
-    gaps = listed.differences(listing.list(top, releases_in(top, logged), scope))
+    gaps = listed.differences(listing.list(top, releases_in(top, logged, ignored), scope))
   }
 
   Survey {
@@ -64,6 +73,14 @@ pub fn gather(folder: Path, log: [u8], scope: Scope) -> Survey {
 }
 
 // Reports list releases in this order: as they first went live, and then the rest by name.
-fn releases_in(top: listing.Top, logged: [Text]) -> List<Text> {
-  top.release_names().sorted_by(name => logged.find(name) else logged.size)
+fn releases_in(top: listing.Top, logged: [Text], ignored: [Text]) -> List<Text> {
+  // Just the folders with an ignored name are left out.
+  claim if succeeds {
+    last listing.Top.release_names returned found and every name: Text {
+      result.has(name) == (found.has(name) and not ignored.has(name))
+    }
+  }
+
+  releases = top.release_names().filter(name => not ignored.has(name))
+  releases.sorted_by(name => logged.find(name) else logged.size)
 }

@@ -54,7 +54,7 @@ def link(target, path):
 def build(site, rng):
     made, folders = [], []
     for release in site.ignored + RELEASES:
-        root = site.root if release in RELEASES else rng.choice([site.root, "store"])
+        root = "store" if release == "shared" else site.root
         top = os.path.normpath(f"{site.folder}/{release}/{root}")
         os.makedirs(top)
         paths = [top + address for address in FILES]
@@ -82,7 +82,7 @@ def build(site, rng):
                     file.write(rng.choice(CONTENTS))
                 os.utime(path, ns=(0, rng.randrange(-10**9, 4 * 10**9)))
                 made.append(path)
-    os.symlink(rng.choice(site.ignored + RELEASES), f"{site.folder}/current")
+    os.symlink(rng.choice(RELEASES + ["r"] * ("r" in site.ignored)), f"{site.folder}/current")
 
 
 def serve(site):
