@@ -1,7 +1,7 @@
 // Follows paths in the releases folder, unless they depend on a link that deployments may switch.
 import file_details
 import io
-import system { FsError }
+import system
 
 // Linux gives up on a path after following this many links.
 const max_links = 40
