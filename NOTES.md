@@ -1,8 +1,7 @@
 # Notes
 
 ## Open questions about the spec
-- **May the log name `current`?** A link that the log names is taken for a release that has always led where it does today, so links through it are followed. If such a link is switched, a collision can be missed. The alternative is to let no link be a release.
-- **What if the log names an `--ignore` NAME that matches no folder?** Such a NAME should do nothing, but a logged one should be refused. The program refuses it, with exit code 2. The alternative is to treat it as a release that's no longer retained.
+None.
 
 ## Rules that must always hold
 1. If two retained releases have different contents behind the same size and time at an address, I'm told, however far apart they were deployed. The same goes for identical contents with different times. Nothing else is reported as either.
@@ -15,6 +14,8 @@
 8. A script changes nothing if a surveyed file at an address that it would fix has changed before it starts.
 9. A survey that depends on where `current` leads today never passes for a complete one.
 10. `--ignore` never hides a deployed release, or a file that one serves.
+11. I'm told of every surveyed file that clashes with the record, and none clashes once the proposed times are set.
+12. A new record loses nothing of the old one except what `--forget` drops, and one that's cut short never passes for a whole one.
 
 ## Other rules that a user would notice
 - Times are compared in whole seconds, as in `Last-Modified` and nginx's `ETag`. Identical files whose times differ within one second aren't reported, and the script can leave them so.
@@ -23,6 +24,8 @@
 - Nothing is promised at an address below a `--skip` or outside `--root`. A changed time reaches every link to its file, so it can cause a collision there.
 - A time in the future is kept like any other, and given to the version's other copies.
 - Every folder directly in RELEASES is a release unless `--ignore` names it, and is compared even if it was never deployed. A link there, such as `current`, is a release only if the log names it, and ignoring it doesn't excuse the links that go through it.
+- A link that the log names is taken for a release that has always led where it does today, so links through it are followed.
+- An `--ignore` NAME that's in the log is refused, even if it matches no folder.
 - An address is a regular file's path below the release's root. Pipes, sockets, devices and dangling links have none.
 - A link, a `--root` folder or a logged release whose way meets an unlogged link directly in RELEASES is a gap, which names the first such link. If `current` itself isn't there, a link through it just dangles.
 - Other links are followed to where they lead today. One that leaves RELEASES, loops or leads to a folder above itself makes the survey incomplete, and so does a release that lacks the `--root` folder. A `--root` that has `..` in it is refused.
@@ -31,6 +34,10 @@
 - A deployment is a rollback if its release first went live before the one that it replaces. Any other return is a redeploy.
 - A browser holds one version of an address, and keeps it while the address is gone. So going back to an older version is a needed download, unless the reader never got the newer one.
 - Waste is counted for one reader who asks for every address: one who visits after every deployment, and one who skips whichever deployments waste the most. Its bytes are the files' sizes on disk, without compression or headers.
-- A version keeps the safe time that was live most recently. If it has none, it gets the latest free second up to now, with the more recently live version first. A time that hid a change is taken from every version that had it.
+- A version keeps the safe time that was live most recently. If it has none, and the record has none for it, it gets the latest free second up to now, with the more recently live version first. A time that hid a change is taken from every version that had it.
 - A change to a hard-linked file reaches all of its names, including any that weren't surveyed.
-- In JSON, a name's byte that isn't UTF-8 appears as the character U+10FE00 plus that byte. In the report it's U+FFFD, as is a control character.
+- Versions that are tied together by links take one time. The record may have it at any of their addresses, and it has to be safe at all of them. A retired time is never taken from the record.
+- A record that lacks its last newline is cut short. A line is malformed if it's blank, has a missing, repeated or unknown field, a negative size or an address that doesn't start with `/`, or is a count that isn't last. The order of the fields and JSON's spacing don't matter.
+- `--forget` stands for the start of its second, so an entry that was seen in that second is kept. It never drops the entry for a file that's on the disk.
+- A file has to be read if it has the address and size of another file or of an entry that isn't forgotten, or if it goes into a new record. So an unreadable file can be a gap with a record, and not without one.
+- In JSON and in a record, a name's byte that isn't UTF-8 appears as the character U+10FE00 plus that byte. In the report it's U+FFFD, as is a control character.
