@@ -3,21 +3,33 @@ import cores
 import file_details
 import io
 import sha256 { Sha256 }
+import ./digest { Digest }
 import ./listing { Gap, Inode, Listing, Name, State, changed_meanwhile }
 import ./site { Content, File, links_agree }
 
-type Digest = [u8; 32]
 type Reading = not_needed | hashed(Digest) | failed(Text)
 
-// Returns the files that could be compared, and a gap for each inode that couldn't.
-pub fn identify(top: io.Folder, listed: Listing) -> (List<File>, List<Gap>) {
+pub data Hashed { file: File, digest: Digest }
+
+pub data Identified {
+  files: List<File>,  // those that could be compared
+  gaps: List<Gap>,    // one for each inode that couldn't
+  to_record: List<Hashed>,
+}
+
+// Every file of `releases_to_record` is read. Others are only read if a comparison needs it.
+pub fn identify(
+  top: io.Folder,
+  listed: Listing,
+  releases_to_record: Set<Size> = Set(),
+) -> Identified {
   // Unless there's a gap, every name that was listed is compared, with its own size and time.
-  claim if result.1.is_empty() {
-    result.0.size == listed.names.size
-      and every i in 0..listed.names.size { is_as_listed(listed, listed.names[i], result.0[i]) }
+  claim if result.gaps.is_empty() {
+    result.files.size == listed.names.size
+      and every i in 0..listed.names.size { is_as_listed(listed, listed.names[i], result.files[i]) }
   }
 
-  claim links_agree(result.0)
+  claim links_agree(result.files)
 
   // The files are described from the digests that were read, so `describe`'s claim covers them.
   claim last read_chosen(_, inodes, _) returned digests
@@ -25,10 +37,18 @@ pub fn identify(top: io.Folder, listed: Listing) -> (List<File>, List<Gap>) {
     and last describe(walked, given) returned files
     and walked == listed
     and given == digests
-    and result.0 == files
+    and result.files == files
 
-  readings = read_chosen(top, listed.inodes, find_rivals(listed))
-  (describe(listed, readings), unread(listed, readings))
+  readings = read_chosen(top, listed.inodes, choose(listed, releases_to_record))
+  files = describe(listed, readings)
+  Identified {
+    files,
+    gaps: unread(listed, readings),
+    to_record: files.filter(file => releases_to_record.has(file.release)).map(file => {
+      :hashed(digest) = readings[file.inode] else panic("a file to record has been read")
+      Hashed { file, digest }
+    }),
+  }
 }
 
 spec fn is_as_listed(listed: Listing, name: Name, file: File) -> Bool {
@@ -139,6 +159,16 @@ fn unread(listed: Listing, readings: [Reading]) -> List<Gap> {
   gaps
 }
 
+// Says of each inode whether it has to be read.
+fn choose(listed: Listing, releases_to_record: Set<Size>) -> List<Bool> {
+  var is_chosen = find_rivals(listed)
+  for name in listed.names {
+    if releases_to_record.has(name.release) { is_chosen[name.inode] = true }
+  }
+
+  is_chosen
+}
+
 // Nothing but their bytes can tell whether these two are one version.
 spec fn are_rivals(listed: Listing, a: Name, b: Name) -> Bool {
   a.address == b.address
@@ -146,9 +176,9 @@ spec fn are_rivals(listed: Listing, a: Name, b: Name) -> Bool {
     and listed.inodes.get(a.inode)?.state.size == listed.inodes.get(b.inode)?.state.size
 }
 
-// Says of each inode whether another has the same size at one of its addresses. Only those have to
-// be read, which is few when releases share their unchanged files by hard links. Times play no part
-// in this, since they're what can't be trusted.
+// Says of each inode whether another has the same size at one of its addresses. Few do when
+// releases share their unchanged files by hard links. Times play no part in this, since they're
+// what can't be trusted.
 fn find_rivals(listed: Listing) -> List<Bool> {
   claim result.size == listed.inodes.size
   claim every a in listed.names {
@@ -196,7 +226,7 @@ fn read_inode(top: io.Folder, inode: Inode) -> Reading {
 
     // The digest has to be of the very file whose size and time were listed.
     is_unchanged = State.of(file_details.metadata_of(file)) == inode.state
-    if is_unchanged { :hashed(hash.digest()) } else { :failed(changed_meanwhile) }
+    if is_unchanged { :hashed(Digest { bytes: hash.digest() }) } else { :failed(changed_meanwhile) }
   } catch e {
     :failed("{e.reason}")
   }

@@ -20,7 +20,7 @@ fn listed() -> Listing {
 test "files are told apart by their last byte, and times are cut to seconds" {
   padding = "x".repeat(200_000)
   for (name, last) in [("a/x", "1"), ("b/x", "2"), ("c/x", "1")] { build(name, "{padding}{last}") }
-  (files, gaps) = identify(top(), listed())
+  Identified { files, gaps, .. } = identify(top(), listed())
   expect files.map(file => (file.content.id, file.time)) == [(0, 1), (1, 1), (0, 1)]
   expect gaps.is_empty()
 }
@@ -37,7 +37,7 @@ test "a file is read only if another could be mistaken for it" {
 test "a file that can't be read is a gap, and is compared with nothing" {
   for name in ["a/x", "b/x"] { build(name, "1") }
   file_details.chmod("site/a/x", 0)
-  (files, gaps) = identify(top(), listed())
+  Identified { files, gaps, .. } = identify(top(), listed())
   expect files.map(file => file.release) == [1]
   expect gaps == [Gap { path: "a/x", reason: "access is denied" }]
 }
@@ -48,5 +48,5 @@ test "a rewrite after the listing is noticed, though it keeps the size and time"
   Fs.time += 1_000_000_000
   io.open_to_write("site/b/x").write_at(0, "2")
   file_details.set_times("site/b/x", FileTime.from_seconds(1, 500), FileTime.from_seconds(1))
-  expect identify(top(), before).1 == [Gap { path: "b/x", reason: changed_meanwhile }]
+  expect identify(top(), before).gaps == [Gap { path: "b/x", reason: changed_meanwhile }]
 }

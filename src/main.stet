@@ -8,6 +8,7 @@ import ./analysis
 import ./deployments
 import ./json_report
 import ./listing { Gap, Scope }
+import ./record
 import ./report
 import ./script
 import ./survey
@@ -23,8 +24,8 @@ claim before script.write(_, _) {
 }
 
 // Finds files whose size and time would make a browser keep the wrong version, or download the
-// same one again, and proposes times that fix both. Exits with 0 if nothing needs to change, 1 if
-// something does, 2 if it couldn't run, and 3 if the survey is incomplete.
+// same one again, and proposes times that fix both. Exits with 0 if it printed a record or nothing
+// needs to change, 1 if something does, 2 if it couldn't run, and 3 if the survey is incomplete.
 data Options {
   releases: cli.File,  // the folder that has a folder for each release
   log: cli.FileOrDash,  // the deployments, oldest first, with a release's name on each line
@@ -33,7 +34,7 @@ data Options {
   ignore: List<Text>,  // a folder in RELEASES that isn't a release, such as shared
   retire: List<WrittenTime>,  // let no file keep this time, such as one the build gives to all
   now: Moment?,  // count new times back from this one, and not from the clock's
-  format: Format = :report,  // print a report, JSON, or a shell script that sets the proposed times
+  format: Format = :report,  // a script sets the proposed times, and a record says what was served
   all: Bool,  // list every entry in the report, and not just the first ten of each kind
 }
   where @skip.all(address => not address.trim_chars("/").is_empty()),
@@ -52,10 +53,11 @@ Options is cli.Cli {
   format as "--format"
 }
 
-type Format = report | json | script
+type Format = report | json | script | record
 
 table Status | exit_code: u8 {
   clean      | 0
+  recorded   | 0
   findings   | 1
   failed     | 2
   incomplete | 3
@@ -67,7 +69,8 @@ fn run(options: Options) -> Status {
     last survey.gather returned seen and (result == :incomplete) == (seen.gaps.size > 0)
   }
 
-  claim if succeeds and result != :incomplete {
+  claim if succeeds { (result == :recorded) == (options.format == :record) }
+  claim if succeeds and result != :incomplete and result != :recorded {
     last analysis.analyze returned found
       and result == if found.is_clean() { Status.clean } else { Status.findings }
   }
@@ -80,21 +83,24 @@ fn run(options: Options) -> Status {
 
   log = io.reader_or_stdin(options.log.path()).read_all()
   scope = Scope { root: options.root, skipped: options.skip }
-  surveyed = survey.gather(options.releases.path(), log, scope, options.ignore)
+  is_for_record = options.format == :record
+  surveyed = survey.gather(options.releases.path(), log, scope, options.ignore, is_for_record)
+
+  // A file that wasn't seen would be missing from a record, and may collide with a script's time.
+  if options.format is :script | :record and surveyed.gaps.first() is some(gap) { fail gap }
+
   now = (options.now else Clock.now()).seconds()
   analyzed = analysis.analyze(surveyed, now, options.retire.map(time => time.seconds))
   output = match options.format {
     :report => report.text(surveyed, analyzed, options.all).into_bytes()
     :json => json_report.text(surveyed, analyzed).into_bytes()
-    :script => {
-      // A time that's safe among the files that were seen may collide with one that wasn't.
-      if surveyed.gaps.first() is some(gap) { fail gap }
-      script.write(analyzed.changes, surveyed)
-    }
+    :script => script.write(analyzed.changes, surveyed)
+    :record => record.text(record.merge(surveyed.entries(now))).into_bytes()
   }
 
   io.with_stdout(print => print(output))
   if not surveyed.gaps.is_empty() { return :incomplete }
+  if is_for_record { return :recorded }
   if analyzed.is_clean() { :clean } else { :findings }
 }
 
@@ -114,8 +120,10 @@ fn main() -> u8 {
       )
       deployments.LogError(:names_ignored(name)) =>
         complain(:failed, "the log names {name}, so --ignore can't leave it out")
-      Gap(gap) =>
-        complain(:incomplete, "no script, as the survey is incomplete: {gap.path}: {gap.reason}")
+      Gap(gap) => complain(
+        :incomplete,
+        "no {options.format.name}, as the survey is incomplete: {gap.path}: {gap.reason}",
+      )
     }
   }
 

@@ -1,5 +1,7 @@
 // These tests run the real main on a simulated machine.
+import codec
 import file_details
+import sha256
 import system { FileTime }
 import server/scenarios { CommandResult, run_command, write_file }
 
@@ -367,5 +369,64 @@ test "the JSON report" with scenarios {
 
     expect survey_with("--format json", "old\na\nb")
       == CommandResult { exit_code: 1, stdout: expected }
+  })
+}
+
+fn entry_line(address: Str, text: Str, time: Int, seen: Int) -> Text {
+  digest = codec.hex(sha256.sha256(text))
+  """
+    \{"address":"{address}","size":{text.size},"time":{time},"sha256":"{digest}","seen":{seen}}
+
+    """
+}
+
+fn record_of(lines: [Text]) -> Text { "{lines.join("")}\{\"entries\":{lines.size}}\n" }
+
+const new_year = 1_798_761_600  // the time that `survey_with` gives as --now
+
+test "a record has the logged releases' files as they are, and exits with 0" with scenarios {
+  logo = "x".repeat(2000)
+  stdout = record_of([
+    entry_line("/app.js", "v=3", 1, new_year),
+    entry_line("/app.js", "v=1", 1, new_year),
+    entry_line("/app.js", "v=22", 1, new_year),
+    entry_line("/img/logo.png", logo, 60, new_year),
+    entry_line("/img/logo.png", logo, 120, new_year),
+    entry_line("/img/logo.png", logo, 180, new_year),
+    entry_line("/index.html", "Rain", 60, new_year),
+    entry_line("/index.html", "Snow", 120, new_year),
+    entry_line("/index.html", "Rain", 180, new_year),
+    entry_line("/robots.txt", "", 5, new_year),
+  ])
+  with_tool(() => {
+    build_news_site()
+    for release in ["r1", "r2"] { build("{release}/robots.txt", "", 5) }
+    expect survey_with("--format record", news_log) == CommandResult { exit_code: 0, stdout }
+  })
+}
+
+test "without --now, a record's files are seen at the clock's time" with scenarios {
+  with_tool(() => {
+    build("a/x", "1", 1)
+    started = Clock.now().seconds()
+    printed = run_command("site - --format record", input: "a").stdout
+    ended = Clock.now().seconds()
+    expect [started, ended].any(now => printed == record_of([entry_line("/x", "1", 1, now)]))
+  })
+}
+
+test "an incomplete survey gives no record" with scenarios {
+  refusal = "unchanged: no record, as the survey is incomplete"
+  with_tool(() => {
+    build("r1/public/index.html", "Polls close at 8\n", 1)
+    build("r2/index.html", "Polls close at 10\n", 1)
+    expect survey_with("--format record --root public", "r2\nr1\n")
+      == CommandResult { exit_code: 3, stderr: "{refusal}: r2/public: no such file or folder\n" }
+
+    // Only a record needs this file's bytes.
+    file_details.chmod("site/r2/index.html", 0)
+    expect survey_with("", "r2\nr1\n").exit_code == 0
+    expect survey_with("--format record", "r2\nr1\n")
+      == CommandResult { exit_code: 3, stderr: "{refusal}: r2/index.html: access is denied\n" }
   })
 }

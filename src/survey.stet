@@ -1,8 +1,9 @@
 // Gathers what's on the disk and in the log. This and its helpers are all that touch the site.
-import ./contents
+import ./contents { Hashed }
 import ./deployments { History }
 import ./listing { Gap, Scope, State }
-import ./site { File, links_agree }
+import ./record { Entry }
+import ./site { File, Time, links_agree }
 
 // The numbers in a File are positions in `releases`, `addresses` and `states`.
 pub data Survey {
@@ -13,6 +14,7 @@ pub data Survey {
   files: List<File>,
   history: History,
   gaps: List<Gap>,
+  to_record: List<Hashed> = [],  // the logged releases' files, if the survey is for a record
 }
 
 // Returns the path below the releases folder that the server opens for a file. It may have links.
@@ -20,19 +22,39 @@ pub fn Survey.path_of(self, file: File) -> Text {
   "{@roots[file.release].trim_suffix("/")}{@addresses[file.address]}"
 }
 
-pub fn gather(folder: Path, log: [u8], scope: Scope, ignored: [Text] = []) -> Survey {
+// Returns what this survey adds to a record.
+pub fn Survey.entries(self, now: Time) -> List<Entry> {
+  @to_record.map(each => Entry {
+    address: @addresses[each.file.address],
+    size: each.file.content.size,
+    time: each.file.time,
+    sha256: each.digest,
+    seen: now,
+  })
+}
+
+pub fn gather(
+  folder: Path,
+  log: [u8],
+  scope: Scope,
+  ignored: [Text] = [],
+  is_for_record: Bool = false,
+) -> Survey {
   // No file and no gap is lost on the way.
   claim if succeeds {
-    last contents.identify(_, walked) returned identified
-      and result.files == identified.0
-      and (result.gaps == walked.gaps + identified.1 or walked.gaps.size + identified.1.size == 0)
+    last contents.identify(listed: walked) returned identified
+      and result.files == identified.files
+      and (result.gaps == walked.gaps + identified.gaps
+        or walked.gaps.size + identified.gaps.size == 0)
   }
 
-  claim before contents.identify(_, walked) { last listing.list returned first and first == walked }
+  claim before contents.identify(listed: walked) {
+    last listing.list returned first and first == walked
+  }
 
   // A survey is only complete if a walk after the reading found just what the one before it did.
   claim if succeeds and result.gaps.is_empty() {
-    after contents.identify(_, walked) returned _ {
+    after contents.identify(listed: walked) returned _ {
       last listing.list returned again and again == walked
     }
   }
@@ -53,8 +75,9 @@ pub fn gather(folder: Path, log: [u8], scope: Scope, ignored: [Text] = []) -> Su
   releases = releases_in(top, logged, ignored)
   history = History.of(logged, releases)
   listed = listing.list(top, releases, scope)
-  (files, unread) = contents.identify(top.folder, listed)
-  var gaps = listed.gaps + unread
+  deployed = Set.of(history.deployments.map(deployment => deployment.release))
+  identified = contents.identify(top.folder, listed, if is_for_record { deployed } else { Set() })
+  var gaps = listed.gaps + identified.gaps
 
   // A walk takes time, and misses whatever arrives or changes behind it.
   if gaps.is_empty() {
@@ -66,9 +89,10 @@ pub fn gather(folder: Path, log: [u8], scope: Scope, ignored: [Text] = []) -> Su
     roots: listed.roots,
     addresses: listed.addresses(),
     states: listed.inodes.map(inode => inode.state),
-    files,
+    files: identified.files,
     history,
     gaps,
+    to_record: identified.to_record,
   }
 }
 
