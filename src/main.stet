@@ -8,7 +8,7 @@ import ./analysis
 import ./deployments
 import ./json_report
 import ./listing { Gap, Scope }
-import ./record
+import ./record { Entry }
 import ./report
 import ./script
 import ./survey
@@ -33,14 +33,17 @@ data Options {
   skip: List<Text>,  // leave out an address and all that's below it, such as /uploads
   ignore: List<Text>,  // a folder in RELEASES that isn't a release, such as shared
   retire: List<WrittenTime>,  // let no file keep this time, such as one the build gives to all
-  now: Moment?,  // count new times back from this one, and not from the clock's
+  record: cli.File?,  // what was served before, as --format record printed it
+  forget: WrittenTime?,  // drop the entries of --record that were seen before this time
+  now: Moment?,  // count new times back from this one and date a record by it, not by the clock
   format: Format = :report,  // a script sets the proposed times, and a record says what was served
   all: Bool,  // list every entry in the report, and not just the first ten of each kind
 }
   where @skip.all(address => not address.trim_chars("/").is_empty()),
     "--skip would leave out the whole site",
     not (@root is some(folder) and folder.split('/').has("..")),
-    "--root has to be inside each release, so it can't have .. in it"
+    "--root has to be inside each release, so it can't have .. in it",
+    @forget is none or @record is not none, "--forget needs --record"
 
 Options is cli.Cli {
   releases as "RELEASES",
@@ -49,6 +52,8 @@ Options is cli.Cli {
   skip as "--skip ADDRESS",
   ignore as "--ignore NAME",
   retire as "--retire TIME",
+  record as "--record FILE",
+  forget as "--forget TIME",
   now as "--now TIME",
   format as "--format"
 }
@@ -61,6 +66,11 @@ table Status | exit_code: u8 {
   findings   | 1
   failed     | 2
   incomplete | 3
+}
+
+fn read_record(options: Options) -> List<Entry> {
+  file = options.record else return []
+  record.forget(record.parse(io.reader(file.path()).read_all()), options.forget?.seconds)
 }
 
 fn run(options: Options) -> Status {
@@ -82,6 +92,7 @@ fn run(options: Options) -> Status {
   }
 
   log = io.reader_or_stdin(options.log.path()).read_all()
+  remembered = read_record(options)
   scope = Scope { root: options.root, skipped: options.skip }
   is_for_record = options.format == :record
   surveyed = survey.gather(options.releases.path(), log, scope, options.ignore, is_for_record)
@@ -95,7 +106,7 @@ fn run(options: Options) -> Status {
     :report => report.text(surveyed, analyzed, options.all).into_bytes()
     :json => json_report.text(surveyed, analyzed).into_bytes()
     :script => script.write(analyzed.changes, surveyed)
-    :record => record.text(record.merge(surveyed.entries(now))).into_bytes()
+    :record => record.text(record.merge(remembered + surveyed.entries(now))).into_bytes()
   }
 
   io.with_stdout(print => print(output))
@@ -120,6 +131,10 @@ fn main() -> u8 {
       )
       deployments.LogError(:names_ignored(name)) =>
         complain(:failed, "the log names {name}, so --ignore can't leave it out")
+      record.Damage(damage) => {
+        file = options.record else panic("only --record reads a record")
+        complain(:failed, "can't use the record {file.text()}: {damage.reason()}")
+      }
       Gap(gap) => complain(
         :incomplete,
         "no {options.format.name}, as the survey is incomplete: {gap.path}: {gap.reason}",

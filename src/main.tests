@@ -430,3 +430,80 @@ test "an incomplete survey gives no record" with scenarios {
       == CommandResult { exit_code: 3, stderr: "{refusal}: r2/index.html: access is denied\n" }
   })
 }
+
+const long_ago = 1_000_000_007
+const november_3 = 1_793_664_000
+const day = 86_400
+
+test "a new record carries over all of the old one that isn't forgotten" with scenarios {
+  gone = entry_line("/gone.html", "", long_ago, november_3 + 2 * day)
+  flattened = entry_line("/index.html", "Polls close at 10\n", 315_532_800, november_3 - 8 * day)
+  seven = entry_line("/index.html", "Polls close at 7\n", long_ago, november_3 - day)
+  eight = entry_line("/index.html", "Polls close at 8\n", long_ago, november_3)
+  earlier_eight = entry_line("/index.html", "Polls close at 8\n", long_ago, november_3 - 4 * day)
+  ten = entry_line("/index.html", "Polls close at 10\n", long_ago, november_3 - 1)
+  photo = entry_line("/uploads/photo.jpg", "photo\n", long_ago, november_3 - 2 * day)
+  options = "--record served.jsonl --format record --skip /uploads"
+  with_tool(() => {
+    build("r1/uploads/photo.jpg", "new photo\n", 1)
+    build("r2/index.html", "Polls close at 9\n", 1)
+    write_file("served.jsonl", record_of([
+      photo,
+      eight,
+      ten,
+      earlier_eight,
+      seven,
+      gone,
+      flattened,
+    ]))
+    expect survey_with(options, "r1\n") == CommandResult {
+      exit_code: 0,
+      stdout: record_of([gone, flattened, seven, eight, ten, photo]),
+    }
+
+    expect survey_with("{options} --forget 2026-11-03T00:00:00Z", "r1\n")
+      == CommandResult { exit_code: 0, stdout: record_of([gone, eight]) }
+  })
+}
+
+test "a file that's still there is seen again, and can't be forgotten" with scenarios {
+  (x, y) = (entry_line("/x", "1", 1, new_year), entry_line("/y", "1", 1, new_year))
+  later_y = entry_line("/y", "1", 1, new_year + 1)
+  options = "--record served.jsonl --format record"
+  with_tool(() => {
+    for name in ["a/x", "a/y"] { build(name, "1", 1) }
+    write_file("served.jsonl", record_of([entry_line("/x", "1", 1, 5), later_y]))
+    expect survey_with(options, "a").stdout == record_of([x, later_y])
+    expect survey_with("{options} --forget @{new_year + 2}", "a").stdout == record_of([x, y])
+  })
+}
+
+test "--forget is refused without --record" with scenarios {
+  with_tool(() => {
+    build("a/x", "1", 1)
+    result = survey_with("--forget @5", "a")
+    expect result.exit_code == 2 and result.stdout == ""
+    expect result.stderr.contains("--forget needs --record")
+  })
+}
+
+test "a missing or damaged record is named, and nothing is printed" with scenarios {
+  line = entry_line("/index.html", "Polls close at 8\n", long_ago, november_3)
+  options = "--record served.jsonl --format {each(Format.all).name}"
+  damaged: List<(Text, Text)> = [
+    ("", "it's empty"),
+    (line + line, "it doesn't end with a whole line that counts its entries"),
+    ("{line}\{\"entries\":2}\n", "its count is 2, but it has 1"),
+    (record_of([line, line.replace("/", "")]), "line 2: no file can have that address and size"),
+  ]
+  with_tool(() => {
+    build("a/index.html", "Polls close at 9\n", 1)
+    missing = "unchanged: \"served.jsonl\": no such file or folder\n"
+    expect survey_with(options, "a") == CommandResult { exit_code: 2, stderr: missing }
+    for (text, reason) in damaged {
+      write_file("served.jsonl", text)
+      stderr = "unchanged: can't use the record served.jsonl: {reason}\n"
+      expect survey_with(options, "a") == CommandResult { exit_code: 2, stderr }
+    }
+  })
+}

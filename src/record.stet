@@ -11,6 +11,47 @@ pub Entry is Json
 
 data Count is Json { entries: Int }
 
+pub type Damage =
+  | empty
+  | cut_short
+  | wrong_count(stated: Int, found: Size)
+  | malformed(line: Size, reason: Text)
+
+pub fn Damage.reason(self) -> Text {
+  match self {
+    :empty => "it's empty"
+    :cut_short => "it doesn't end with a whole line that counts its entries"
+    :wrong_count(stated, found) => "its count is {stated}, but it has {found}"
+    :malformed(line, reason) => "line {line}: {reason}"
+  }
+}
+
+pub fn parse(bytes: [u8]) -> List<Entry> {
+  if bytes.is_empty() { fail Damage.empty }
+  body = bytes.strip_suffix("\n") else fail Damage.cut_short
+  lines = body.split('\n').list()
+  found = lines.size - 1
+  count = json.decode_strict<Count>(lines[found]) catch _ { fail Damage.cut_short }
+  entries = List.filled_by(found, at => parse_entry(lines[at], at + 1))
+  if count.entries != found { fail Damage.wrong_count(count.entries, found) }
+  entries
+}
+
+fn parse_entry(line: [u8], number: Size) -> Entry {
+  entry = json.decode_strict<Entry>(line) catch e { fail Damage.malformed(number, "{e}") }
+  if entry.size < 0 or not entry.address.starts_with("/") {
+    fail Damage.malformed(number, "no file can have that address and size")
+  }
+
+  entry
+}
+
+// Drops the entries that were seen before `cutoff`, if there is one.
+pub fn forget(take entries: List<Entry>, cutoff: Time?) -> List<Entry> {
+  if cutoff is some(time) { entries.retain(entry => entry.seen >= time) }
+  entries
+}
+
 // Sorts the entries, and keeps the latest of those that differ in nothing but `seen`.
 pub fn merge(entries: [Entry]) -> List<Entry> {
   var latest = Map<(Str, Time, Int, Digest), Size>()
