@@ -1,5 +1,5 @@
 // Puts the findings, the replay and the proposal together, in the order that reports give them.
-import ./findings
+import ./findings { Clash }
 import ./proposal
 import ./replay { Replay, Trap, Waste }
 import ./site { File, Time, collide, links_agree }
@@ -15,6 +15,7 @@ pub data Change { file: File, to: Time }
 
 pub data Analysis {
   collisions: List<Collision>,  // by address
+  clashes: List<Clash>,         // by address, and then by release
   churns: List<Churn>,          // the most wasteful first
   replay: Replay,
   changes: List<Change>,  // by address, and then by release
@@ -32,6 +33,7 @@ pub fn analyze(surveyed: Survey, now: Time, retired: [Time] = []) -> Analysis {
   replayed = replay.replay(surveyed.files, surveyed.history.deployments)
   Analysis {
     collisions: collisions_in(surveyed),
+    clashes: clashes_in(surveyed),
     churns: churns_in(surveyed, replayed),
     replay: replayed,
     changes: changes_for(surveyed, now, retired),
@@ -40,9 +42,9 @@ pub fn analyze(surveyed: Survey, now: Time, retired: [Time] = []) -> Analysis {
 
 pub fn Analysis.is_clean(self) -> Bool {
   // Other claims use this, so it's pinned down too.
-  claim result == (@collisions.size + @churns.size + @changes.size == 0)
+  claim result == (@collisions.size + @clashes.size + @churns.size + @changes.size == 0)
 
-  @collisions.is_empty() and @churns.is_empty() and @changes.is_empty()
+  @collisions.is_empty() and @clashes.is_empty() and @churns.is_empty() and @changes.is_empty()
 }
 
 fn collisions_in(surveyed: Survey) -> List<Collision> {
@@ -68,6 +70,11 @@ fn versions_of(files: [File]) -> List<List<File>> {
   claim are_distinct(result)
 
   files.group_by(file => file.content).values()
+}
+
+fn clashes_in(surveyed: Survey) -> List<Clash> {
+  findings.clashes(surveyed.files, surveyed.sightings)
+    .sorted_by(found => (surveyed.addresses[found.file.address][..], found.file.release))
 }
 
 fn churns_in(surveyed: Survey, replayed: Replay) -> List<Churn> {

@@ -5,7 +5,8 @@ import io
 import sha256 { Sha256 }
 import ./digest { Digest }
 import ./listing { Gap, Inode, Listing, Name, State, changed_meanwhile }
-import ./site { Content, File, links_agree }
+import ./record { Entry }
+import ./site { Content, File, Sighting, links_agree }
 
 type Reading = not_needed | hashed(Digest) | failed(Text)
 
@@ -14,6 +15,7 @@ pub data Hashed { file: File, digest: Digest }
 pub data Identified {
   files: List<File>,  // those that could be compared
   gaps: List<Gap>,    // one for each inode that couldn't
+  sightings: List<Sighting>,
   to_record: List<Hashed>,
 }
 
@@ -21,6 +23,7 @@ pub data Identified {
 pub fn identify(
   top: io.Folder,
   listed: Listing,
+  remembered: [Entry] = [],
   releases_to_record: Set<Size> = Set(),
 ) -> Identified {
   // Unless there's a gap, every name that was listed is compared, with its own size and time.
@@ -39,11 +42,12 @@ pub fn identify(
     and given == digests
     and result.files == files
 
-  readings = read_chosen(top, listed.inodes, choose(listed, releases_to_record))
+  readings = read_chosen(top, listed.inodes, choose(listed, remembered, releases_to_record))
   files = describe(listed, readings)
   Identified {
     files,
     gaps: unread(listed, readings),
+    sightings: recall(listed, readings, remembered),
     to_record: files.filter(file => releases_to_record.has(file.release)).map(file => {
       :hashed(digest) = readings[file.inode] else panic("a file to record has been read")
       Hashed { file, digest }
@@ -81,7 +85,7 @@ fn describe(listed: Listing, readings: [Reading]) -> List<File> {
     }
   }
 
-  ids = content_ids(readings)
+  (ids, _) = content_ids(readings)
   listed.names.filter_map(name => {
     state = listed.inodes[name.inode].state
     File {
@@ -109,14 +113,15 @@ spec fn could_hold(listed: Listing, readings: [Reading], bytes: [List<u8>]) -> B
     }
 }
 
-// Returns the id of each inode's content, which is the first inode that's known to have it.
-fn content_ids(readings: [Reading]) -> List<Size?> {
-  claim result.size == readings.size
-  claim every i in 0..readings.size { (result[i] is none) == (readings[i] is :failed(_)) }
+// Returns the id of each inode's content, and that of each digest. An id is the first inode that's
+// known to have the content.
+fn content_ids(readings: [Reading]) -> (List<Size?>, Map<Digest, Size>) {
+  claim result.0.size == readings.size
+  claim every i in 0..readings.size { (result.0[i] is none) == (readings[i] is :failed(_)) }
   claim every i in 0..readings.size {
     every j in 0..readings.size {
-      if i != j and result[i] is not none {
-        (result[i] == result[j]) == (readings[i] is :hashed(_) and readings[i] == readings[j])
+      if i != j and result.0[i] is not none {
+        (result.0[i] == result.0[j]) == (readings[i] is :hashed(_) and readings[i] == readings[j])
       }
     }
   }
@@ -143,7 +148,20 @@ fn content_ids(readings: [Reading]) -> List<Size?> {
     }
   }
 
-  ids
+  (ids, first_inodes)
+}
+
+// Returns a sighting for each entry whose address was surveyed.
+fn recall(listed: Listing, readings: [Reading], remembered: [Entry]) -> List<Sighting> {
+  if remembered.is_empty() { return [] }
+  (_, ids) = content_ids(readings)
+  unmatched = readings.size  // No file's content has this id.
+  remembered.filter_map(entry => Sighting {
+    address: try listed.address_number(entry.address),
+    content: Content { size: entry.size, id: ids.get(entry.sha256) else unmatched },
+    time: entry.time,
+    seen: entry.seen,
+  })
 }
 
 fn unread(listed: Listing, readings: [Reading]) -> List<Gap> {
@@ -160,10 +178,13 @@ fn unread(listed: Listing, readings: [Reading]) -> List<Gap> {
 }
 
 // Says of each inode whether it has to be read.
-fn choose(listed: Listing, releases_to_record: Set<Size>) -> List<Bool> {
+fn choose(listed: Listing, remembered: [Entry], releases_to_record: Set<Size>) -> List<Bool> {
+  sizes =
+    Set.of(remembered.filter_map(entry => (try listed.address_number(entry.address), entry.size)))
   var is_chosen = find_rivals(listed)
   for name in listed.names {
-    if releases_to_record.has(name.release) { is_chosen[name.inode] = true }
+    could_clash = sizes.has((name.address, listed.inodes[name.inode].state.size))
+    if could_clash or releases_to_record.has(name.release) { is_chosen[name.inode] = true }
   }
 
   is_chosen

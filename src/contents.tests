@@ -50,3 +50,16 @@ test "a rewrite after the listing is noticed, though it keeps the size and time"
   file_details.set_times("site/b/x", FileTime.from_seconds(1, 500), FileTime.from_seconds(1))
   expect identify(top(), before).gaps == [Gap { path: "b/x", reason: changed_meanwhile }]
 }
+
+test "a record has a file read only if an entry has its address and size" {
+  for name in ["a/x", "a/y", "a/z"] { build(name, "1") }
+  remembered = [("/x", 2), ("/y", 1), ("/gone", 1)].map(((address, size)) => Entry {
+    address,
+    size,
+    time: 7,
+    sha256: Digest { bytes: [0; 32] },
+    seen: 7,
+  })
+
+  expect choose(listed(), remembered, Set()) == [false, true, false]
+}

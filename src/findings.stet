@@ -1,6 +1,6 @@
 // Compares every version of an address with every other, whatever order they were deployed in,
 // since a reader may skip any number of releases.
-import ./site { File, churn, collide }
+import ./site { File, Sighting, Time, churn, collide }
 
 // Returns each group of files that have one address, size and time, but not one content.
 pub fn collisions(files: [File]) -> List<List<File>> {
@@ -58,4 +58,15 @@ pub fn churned_versions(files: [File]) -> List<List<File>> {
     .group_by(file => (file.address, file.content))
     .values()
     .filter(group => group.any(file => file.time != group[0].time))
+}
+
+// A file, and when other contents were last seen behind its size and time.
+pub data Clash { file: File, seen: Time }
+
+pub fn clashes(files: [File], sightings: [Sighting]) -> List<Clash> {
+  by_stamp = sightings.group_by(sighting => sighting.stamp())
+  files.filter_map(file => {
+    others = (try by_stamp.get(file.stamp())).filter(sighting => sighting.content != file.content)
+    Clash { file, seen: (try others.max_by(sighting => sighting.seen)).seen }
+  })
 }

@@ -1,6 +1,7 @@
 // The report for other programs to read. It leaves nothing out, and its times are Unix seconds.
 import json { Json }
 import ./analysis { Analysis }
+import ./findings
 import ./site { File, Time }
 import ./survey { Survey }
 
@@ -10,6 +11,7 @@ data Report {
   not_retained: List<Text>,
   gaps: List<Gap>,
   collisions: List<Collision>,
+  remembered: List<Clash>?,  // left out unless there's a record
   churn: List<Churn>,
   replay: List<Step>,
   wasted_bytes: Int,
@@ -23,6 +25,8 @@ data Gap { path: Text, reason: Text }
 
 // Each version is a list of the releases that have it.
 data Collision { address: Text, size: Int, time: Time, versions: List<List<Text>> }
+
+data Clash { address: Text, release: Text, size: Int, time: Time, seen: Time }
 
 data Churn { address: Text, wasted_bytes: Int, most_wasted_bytes: Int, versions: List<Version> }
 data Version { size: Int, times: Map<Text, Time> }  // The times are by release.
@@ -39,14 +43,16 @@ data Step {
 
 data Change { address: Text, release: Text, from: Time, to: Time }
 
-pub fn text(surveyed: Survey, analyzed: Analysis) -> Text {
+pub fn text(surveyed: Survey, analyzed: Analysis, has_record: Bool) -> Text {
   waste = analyzed.replay.total_waste()
+  clashes = analyzed.clashes.map(clash => Clash.of(surveyed, clash))
   report = Report {
     releases: surveyed.releases,
     live: surveyed.releases[surveyed.history.live()],
     not_retained: surveyed.history.missing,
     gaps: surveyed.gaps.map(gap => Gap { path: gap.path, reason: gap.reason }),
     collisions: analyzed.collisions.map(collision => Collision.of(surveyed, collision.versions)),
+    remembered: if has_record { clashes } else { none },
     churn: analyzed.churns.map(churn => Churn {
       address: surveyed.addresses[churn.address],
       wasted_bytes: churn.waste.regular,
@@ -82,6 +88,16 @@ fn Collision.of(surveyed: Survey, versions: [List<File>]) -> Collision {
     size: first.content.size,
     time: first.time,
     versions: versions.map(files => files.map(file => surveyed.releases[file.release])),
+  }
+}
+
+fn Clash.of(surveyed: Survey, clash: findings.Clash) -> Clash {
+  Clash {
+    address: surveyed.addresses[clash.file.address],
+    release: surveyed.releases[clash.file.release],
+    size: clash.file.content.size,
+    time: clash.file.time,
+    seen: clash.seen,
   }
 }
 

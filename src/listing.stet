@@ -56,6 +56,9 @@ pub type Listing {
 // Returns the addresses, such as /css/site.css, in the order of their numbers.
 pub fn Listing.addresses(self) -> List<Text> { @address_numbers.keys() }
 
+// Returns none if no release has the address.
+pub fn Listing.address_number(self, address: Str) -> Size? { @address_numbers.get(address) }
+
 // Returns a gap for each file that a later walk didn't find as this one did.
 pub fn Listing.differences(self, later: Listing) -> List<Gap> {
   claim result.is_empty() == (self == later)

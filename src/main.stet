@@ -95,16 +95,18 @@ fn run(options: Options) -> Status {
   remembered = read_record(options)
   scope = Scope { root: options.root, skipped: options.skip }
   is_for_record = options.format == :record
-  surveyed = survey.gather(options.releases.path(), log, scope, options.ignore, is_for_record)
+  surveyed =
+    survey.gather(options.releases.path(), log, scope, options.ignore, remembered, is_for_record)
 
   // A file that wasn't seen would be missing from a record, and may collide with a script's time.
   if options.format is :script | :record and surveyed.gaps.first() is some(gap) { fail gap }
 
   now = (options.now else Clock.now()).seconds()
   analyzed = analysis.analyze(surveyed, now, options.retire.map(time => time.seconds))
+  has_record = options.record is not none
   output = match options.format {
-    :report => report.text(surveyed, analyzed, options.all).into_bytes()
-    :json => json_report.text(surveyed, analyzed).into_bytes()
+    :report => report.text(surveyed, analyzed, has_record, options.all).into_bytes()
+    :json => json_report.text(surveyed, analyzed, has_record).into_bytes()
     :script => script.write(analyzed.changes, surveyed)
     :record => record.text(record.merge(remembered + surveyed.entries(now))).into_bytes()
   }

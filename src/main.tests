@@ -507,3 +507,83 @@ test "a missing or damaged record is named, and nothing is printed" with scenari
     }
   })
 }
+
+test "with a record, both reports have a list of clashes, even an empty one" with scenarios {
+  stdout = """
+    Surveyed 2 files at 1 address in 2 releases. The live one is r3.
+    Deployed, but not retained: r1
+
+    Changed but looks unchanged: 0 collisions
+
+    Changed since it was served: 0 files
+
+    Unchanged but looks changed: 0 addresses
+
+    Replay, for a reader who fetches every address after every deployment
+      #  release    downloads  needless  wasted bytes  stale
+      2  r2                 1         0             0      0
+      3  r3                 1         0             0      0
+      Wasted: 0 bytes. With the unluckiest skips at each address: 0 bytes.
+
+    Proposed times: 0 files to change
+
+    """
+  as_json = [
+    `{"releases":["r2","r3"],"live":"r3","not_retained":["r1"],"gaps":[],`,
+    `"collisions":[],"remembered":[],"churn":[],"replay":[`,
+    `{"number":2,"release":"r2","kind":"new","downloads":1,"needless":0,"wasted_bytes":0,"stale":0},`,
+    `{"number":3,"release":"r3","kind":"new","downloads":1,"needless":0,"wasted_bytes":0,"stale":0}],`,
+    `"wasted_bytes":0,"most_wasted_bytes":0,"changes":[]}`,
+    "\n",
+  ].join("")
+
+  // The first two clash only with each other, and the third isn't churn.
+  lines = [8, 7, 9].map(
+    hour => entry_line("/index.html", "Polls close at {hour}\n", long_ago, november_3)
+  )
+  served = record_of(each(lines[..2], lines[2..]))
+  with_tool(() => {
+    build("r2/index.html", "Polls close at 10\n", 1)
+    build("r3/index.html", "Polls close at 9\n", 1)
+    write_file("served.jsonl", served)
+    expect survey_with("--record served.jsonl", "r1\nr2\nr3\n")
+      == CommandResult { exit_code: 0, stdout }
+    expect survey_with("--record served.jsonl --format json", "r1\nr2\nr3\n")
+      == CommandResult { exit_code: 0, stdout: as_json }
+  })
+}
+
+test "a clash in any release is a finding, with when other contents were last seen" with scenarios {
+  section = """
+    Changed since it was served: 3 files
+      /w in next: 2 bytes, 1970-01-01T00:00:01Z, other contents seen 1970-01-01T00:00:10Z
+      /x in r7: 1 byte, 1970-01-01T00:00:01Z, other contents seen 1970-01-01T00:00:30Z
+      /x in next: 1 byte, 1970-01-01T00:00:01Z, other contents seen 1970-01-01T00:00:30Z
+
+    """
+  listed = `"remembered":[{"address":"/x","release":"r7","size":1,"time":1,"seen":30},`
+    + `{"address":"/x","release":"next","size":1,"time":1,"seen":30}]`
+  lines = [("2", 20), ("3", 30), ("1", 40), ("2", 25)].map(
+    ((text, seen)) => entry_line("/x", text, 1, seen)
+  )
+  with_tool(() => {
+    for (name, text) in [("r7/x", "1"), ("next/x", "1"), ("next/w", "11")] { build(name, text, 1) }
+    write_file("served.jsonl", record_of(lines + [entry_line("/w", "22", 1, 10)]))
+    result = survey_with("--record served.jsonl", "r7")
+    expect result.exit_code == 1 and result.stdout.contains("0 collisions\n\n{section}\nUnchanged")
+    expect survey_with("--record served.jsonl --forget @30 --format json", "r7").stdout
+      .contains(listed)
+    expect survey_with("--record served.jsonl --forget @31", "r7").exit_code == 0
+  })
+}
+
+test "a long list of clashes is cut short" with scenarios {
+  with_tool(() => {
+    for n in 0..12 { build("a/{n}", "1", 1) }
+    write_file("served.jsonl", record_of(List.filled_by(12, n => entry_line("/{n}", "2", 1, 0))))
+    short = survey_with("--record served.jsonl", "a").stdout
+    expect short.count("other contents") == 10
+    expect short.contains("  and 2 more, which --all shows\n\nUnchanged")
+    expect survey_with("--record served.jsonl --all", "a").stdout.count("other contents") == 12
+  })
+}

@@ -3,6 +3,7 @@ import printf
 import unicode
 import ./analysis { Analysis, Change, Churn, Collision }
 import ./deployments { Deployment }
+import ./findings { Clash }
 import ./replay { Step }
 import ./site { File, Time }
 import ./survey { Survey }
@@ -13,11 +14,12 @@ const short_list = 10
 
 type Writer { surveyed: read Survey, shows_all: Bool, out: Text = "" }
 
-pub fn text(surveyed: Survey, analyzed: Analysis, shows_all: Bool) -> Text {
+pub fn text(surveyed: Survey, analyzed: Analysis, has_record: Bool, shows_all: Bool) -> Text {
   var writer = Writer { surveyed, shows_all }
   writer.overview()
   writer.gaps()
   writer.collisions(analyzed.collisions)
+  if has_record { writer.clashes(analyzed.clashes) }
   writer.churns(analyzed.churns)
   writer.replay(analyzed.replay)
   writer.changes(analyzed.changes)
@@ -89,6 +91,15 @@ fn Writer.collision(edit self, collision: Collision) {
   )
 }
 
+fn Writer.clashes(edit self, clashes: [Clash]) {
+  @heading("Changed since it was served: {count(clashes.size, "file")}")
+  @entries(clashes, (edit writer, clash) => {
+    Clash { file, seen } = clash
+    stamp = "{bytes(file.content.size)}, {show_time(file.time)}"
+    writer.line("  {writer.name(file)}: {stamp}, other contents seen {show_time(seen)}")
+  })
+}
+
 fn Writer.churns(edit self, churns: [Churn]) {
   @heading("Unchanged but looks changed: {addresses(churns.size)}")
   @entries(churns, (edit writer, churn) => writer.churn(churn))
@@ -138,8 +149,7 @@ fn Writer.changes(edit self, changes: [Change]) {
   @heading("Proposed times: {count(changes.size, "file")} to change")
   @entries(changes, (edit writer, change) => {
     Change { file, to } = change
-    name = "{writer.surveyed.addresses[file.address]} in {writer.surveyed.releases[file.release]}"
-    writer.line("  {name}: {show_time(file.time)} -> {show_time(to)}")
+    writer.line("  {writer.name(file)}: {show_time(file.time)} -> {show_time(to)}")
   })
 
   live = changes.count(change => change.file.release == @surveyed.history.live())
@@ -154,6 +164,10 @@ fn Writer.retirement(edit self, collisions: [Collision]) {
   commonest = by_time.max_by(entry => entry.value.size) else return
   @line("  Browsers remember old times. If the build keeps using this one, give later surveys")
   @line("  --retire {show_time(commonest.key)}")
+}
+
+fn Writer.name(self, file: File) -> Text {
+  "{@surveyed.addresses[file.address]} in {@surveyed.releases[file.release]}"
 }
 
 fn Writer.release_list(self, files: [File]) -> Text {

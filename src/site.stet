@@ -38,6 +38,22 @@ pub spec fn churn(a: File, b: File) -> Bool {
   a.address == b.address and a.content == b.content and a.time != b.time
 }
 
+// A record's entry, in the survey's terms. Its Content equals that of a file at its address exactly
+// when they have the same bytes.
+pub data Sighting { address: Size, content: Content, time: Time, seen: Time }
+
+pub fn Sighting.stamp(self) -> Stamp {
+  Stamp { address: @address, size: @content.size, time: @time }
+}
+
+// A browser that holds what was sighted is told that this file is unchanged, which it isn't.
+pub spec fn clash(file: File, sighting: Sighting) -> Bool {
+  file.address == sighting.address
+    and file.content != sighting.content
+    and file.content.size == sighting.content.size
+    and file.time == sighting.time
+}
+
 // Links to one file have its contents and its time.
 pub spec fn links_agree(files: [File]) -> Bool {
   every a in files {

@@ -3,7 +3,7 @@ import ./contents { Hashed }
 import ./deployments { History }
 import ./listing { Gap, Scope, State }
 import ./record { Entry }
-import ./site { File, Time, links_agree }
+import ./site { File, Sighting, Time, links_agree }
 
 // The numbers in a File are positions in `releases`, `addresses` and `states`.
 pub data Survey {
@@ -14,7 +14,8 @@ pub data Survey {
   files: List<File>,
   history: History,
   gaps: List<Gap>,
-  to_record: List<Hashed> = [],  // the logged releases' files, if the survey is for a record
+  sightings: List<Sighting> = [],  // what the old record has at these addresses
+  to_record: List<Hashed> = [],    // the logged releases' files, if the survey is for a record
 }
 
 // Returns the path below the releases folder that the server opens for a file. It may have links.
@@ -38,6 +39,7 @@ pub fn gather(
   log: [u8],
   scope: Scope,
   ignored: [Text] = [],
+  remembered: [Entry] = [],
   is_for_record: Bool = false,
 ) -> Survey {
   // No file and no gap is lost on the way.
@@ -76,7 +78,8 @@ pub fn gather(
   history = History.of(logged, releases)
   listed = listing.list(top, releases, scope)
   deployed = Set.of(history.deployments.map(deployment => deployment.release))
-  identified = contents.identify(top.folder, listed, if is_for_record { deployed } else { Set() })
+  to_record = if is_for_record { deployed } else { Set<Size>() }
+  identified = contents.identify(top.folder, listed, remembered, to_record)
   var gaps = listed.gaps + identified.gaps
 
   // A walk takes time, and misses whatever arrives or changes behind it.
@@ -92,6 +95,7 @@ pub fn gather(
     files: identified.files,
     history,
     gaps,
+    sightings: identified.sightings,
     to_record: identified.to_record,
   }
 }
