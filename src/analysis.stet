@@ -110,7 +110,7 @@ fn changes_for(surveyed: Survey, now: Time, retired: [Time]) -> List<Change> {
 
   files = most_recent_first(surveyed)
   prove links_agree(files)
-  times = proposal.propose(files, now, retired)
+  times = proposal.propose(files, now, retired, surveyed.sightings)
   changes = list_changes(files, times, surveyed.addresses)
   prove every i in 0..files.size { applied(changes, files[i]) == files[i].at(times[i]) }
   prove is_exact(changes, files)

@@ -587,3 +587,17 @@ test "a long list of clashes is cut short" with scenarios {
     expect survey_with("--record served.jsonl --all", "a").stdout.count("other contents") == 12
   })
 }
+
+test "the script gives a page that has come back the time that readers hold" with scenarios {
+  options = "--record served.jsonl --format script"
+  with_tool(() => {
+    build("a/x", "1", 1)
+    write_file("served.jsonl", record_of([
+      entry_line("/x", "2", 1, 20),
+      entry_line("/x", "1", 5, 10),
+    ]))
+    result = survey_with(options, "a")
+    expect result.exit_code == 1 and result.stdout.ends_with("set_time @5 \\\n  ./a/x\n")
+    expect survey_with("{options} --forget @11", "a").stdout.ends_with("@{new_year} \\\n  ./a/x\n")
+  })
+}

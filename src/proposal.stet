@@ -1,20 +1,29 @@
 // Proposes modification times that end both collisions and needless downloads.
 import graph
-import ./site { Content, File, Stamp, Time, churn, collide }
+import ./site { Content, File, Sighting, Stamp, Time, churn, clash, collide }
 
 // What browsers may hold under a stamp.
 type Holder = only(Content) | several
 
-// The stamps that the releases have today, and those that have been proposed so far.
+// The stamps that the releases have today, those in the record, and those proposed so far.
 type Ledger = Map<Stamp, Holder>
+
+// What the record has for each version, by its address and content.
+type Past = Map<(Size, Content), List<Sighting>>
 
 // Names the files that have to share a time, by their label from `tie_inodes` and their content.
 type GroupKey = (Size, Content)
 
 // Returns a time for each file. `files` comes in order of preference: a version keeps the time of
-// its first file whose time is safe. If none is, it gets the latest safe time up to `now`.
+// its first file whose time is safe. If none is, it takes the safe time that it was last sighted
+// with, or else the latest safe time up to `now`.
 // `retired` has times that browsers may hold for contents that the releases no longer show.
-pub fn propose(files: [File], now: Time, retired: [Time] = []) -> List<Time> {
+pub fn propose(
+  files: [File],
+  now: Time,
+  retired: [Time] = [],
+  sightings: [Sighting] = [],
+) -> List<Time> {
   claim result.size == files.size
 
   // Different contents at one address never have the same size and time.
@@ -32,6 +41,11 @@ pub fn propose(files: [File], now: Time, retired: [Time] = []) -> List<Time> {
     every cached in files { not collide(files[i].at(result[i]), cached) }
   }
 
+  // Nor is one that holds anything in the record.
+  claim every i in 0..files.size {
+    every sighting in sightings { not clash(files[i].at(result[i]), sighting) }
+  }
+
   // Links to one file have one time, since the disk can't give them two.
   claim every i in 0..files.size {
     every j in 0..files.size {
@@ -44,17 +58,20 @@ pub fn propose(files: [File], now: Time, retired: [Time] = []) -> List<Time> {
   claim every time in result { not retired.has(time) }
 
   // A site with nothing wrong is left alone.
-  claim if is_healthy(files) and (every file in files { not retired.has(file.time) }) {
+  claim if is_healthy(files)
+      and never_clash(files, sightings)
+      and (every file in files { not retired.has(file.time) }) {
     every i in 0..files.size { result[i] == files[i].time }
   }
 
   ties = tie_inodes(files)
-  var ledger = ledger_of(files)
+  var ledger = ledger_of(files, sightings)
   times = choose_times(
     edit ledger,
     files.group_by(file => (ties[file.inode], file.content)),
     now,
     retired,
+    sightings.group_by(sighting => (sighting.address, sighting.content)),
   )
   files.map(file => times[(ties[file.inode], file.content)])
 }
@@ -64,6 +81,12 @@ spec fn is_healthy(files: [File]) -> Bool {
     every b in files {
       not collide(a, b) and not churn(a, b) and (a.inode != b.inode or a.time == b.time)
     }
+  }
+}
+
+spec fn never_clash(files: [File], sightings: [Sighting]) -> Bool {
+  every file in files {
+    every sighting in sightings { not clash(file, sighting) }
   }
 }
 
@@ -120,6 +143,7 @@ fn choose_times(
   groups: Map<GroupKey, List<File>>,
   now: Time,
   retired: [Time],
+  past: Past,
 ) -> Map<GroupKey, Time> {
   proved require every key, group in groups {
     every file in group { file.content == key.1 }
@@ -152,7 +176,7 @@ fn choose_times(
       }
     }
 
-    time = safe_time(ledger, retired, group, now)
+    time = safe_time(ledger, retired, past, group, now)
     reserve(edit ledger, group, time)
     times[key] = time
   }
@@ -187,12 +211,17 @@ fn reserve(edit ledger: Ledger, group: [File], time: Time) {
   for file in group { ledger[file.at(time).stamp()] = :only(file.content) }
 }
 
-fn ledger_of(files: [File]) -> Ledger {
+fn ledger_of(files: [File], sightings: [Sighting]) -> Ledger {
   claim every file in files {
     owns_stamp(result, file) or result.get(file.stamp()) == :several
   }
 
-  claim if is_healthy(files) {
+  claim every sighting in sightings {
+    result.get(sighting.stamp()) == :only(sighting.content)
+      or result.get(sighting.stamp()) == :several
+  }
+
+  claim if is_healthy(files) and never_clash(files, sightings) {
     every file in files { owns_stamp(result, file) }
   }
 
@@ -202,10 +231,16 @@ fn ledger_of(files: [File]) -> Ledger {
       every other in files { is_safe(ledger, other) }
     }
 
-    ledger[file.stamp()] = if is_safe(ledger, file) { :only(file.content) } else { :several }
+    add_holder(edit ledger, file.stamp(), file.content)
   }
 
+  for sighting in sightings { add_holder(edit ledger, sighting.stamp(), sighting.content) }
   ledger
+}
+
+fn add_holder(edit ledger: Ledger, stamp: Stamp, content: Content) {
+  edit holder = ledger.get_or_insert(stamp, :only(content))
+  if holder != :only(content) { holder = :several }
 }
 
 // Whether no other contents have this file's stamp.
@@ -218,7 +253,7 @@ fn suits(ledger: Ledger, retired: [Time], group: [File], time: Time) -> Bool {
   not retired.has(time) and group.all(file => is_safe(ledger, file.at(time)))
 }
 
-fn safe_time(ledger: Ledger, retired: [Time], group: [File], now: Time) -> Time {
+fn safe_time(ledger: Ledger, retired: [Time], past: Past, group: [File], now: Time) -> Time {
   claim suits(ledger, retired, group, result)
   claim if is_settled(ledger, retired, group) { result == group[0].time }
 
@@ -231,9 +266,23 @@ fn safe_time(ledger: Ledger, retired: [Time], group: [File], now: Time) -> Time 
     tried.add(file.time)
   }
 
+  // Readers may still hold the version with a time that it had before.
+  for time in recorded_times(past, group) {
+    if suits(ledger, retired, group, time) { return time }
+  }
+
   // A new time is near the present, so that it's unlike those of releases that have been deleted.
   // It counts backward, because servers don't send a Last-Modified that's in the future.
   var time = now
   while not suits(ledger, retired, group, time) { time -= 1 }
   time
+}
+
+// Returns each time that the record has for a group's versions, with the one seen last first, and
+// the later one first on a tie.
+fn recorded_times(past: Past, group: [File]) -> Set<Time> {
+  versions = group.map(file => (file.address, file.content)).filter(version => past.has(version))
+  var sightings = Set.of(versions).keys().flat_map(version => past[version])
+  sightings.sort_by(sighting => (sighting.seen, sighting.time))
+  Set.of(sightings.map(sighting => sighting.time).reversed())
 }
