@@ -1,7 +1,9 @@
 #!/usr/bin/env python3
 """Surveys random sites on the real disk, and compares each report with a plain reading of the
 spec. Then it runs the proposed script, and checks the times that the disk ends up with."""
+import collections
 import dataclasses
+import hashlib
 import itertools
 import json
 import os
@@ -16,6 +18,8 @@ SKIPS = ["/a", "a", "/d", "d/", "/d/c", "/e", "/c"]
 CONTENTS = [b"", b"xx", b"yy", b"zz", b"long"]
 NOW = 3  # among the files' own times, so that new ones have to avoid those
 
+Entry = collections.namedtuple("Entry", "address size time sha256 seen")
+
 
 @dataclasses.dataclass
 class Site:
@@ -25,9 +29,14 @@ class Site:
     skipped: list
     retired: list
     ignored: list  # folders that aren't releases, though releases and "current" may link to them
+    record: list = None
+    forget: int = None
 
     def releases(self):
         return RELEASES + ["current"] * ("current" in self.log)
+
+    def remembered(self):
+        return [e for e in self.record or [] if self.forget is None or not e.seen < self.forget]
 
     def skips(self, address):
         return any(f"{address}/".startswith(f"/{each.strip('/')}/") for each in self.skipped)
@@ -83,6 +92,30 @@ def build(site, rng):
                 os.utime(path, ns=(0, rng.randrange(-10**9, 4 * 10**9)))
                 made.append(path)
     os.symlink(rng.choice(RELEASES + ["r"] * ("r" in site.ignored)), f"{site.folder}/current")
+
+
+def entry_for(address, sent, seen):
+    content, seconds = sent
+    return Entry(address, len(content), seconds, hashlib.sha256(content).hexdigest(), seen)
+
+
+def record_text(entries):
+    lines = [entry._asdict() for entry in entries] + [{"entries": len(entries)}]
+    return "".join(json.dumps(line, separators=(",", ":")) + "\n" for line in lines)
+
+
+def add_record(site, rng):
+    site.forget = rng.choice([None, None, 1, 3])
+    site.record = [
+        entry_for(
+            rng.choice(ADDRESSES + ["/gone"]),
+            (rng.choice(CONTENTS + [b"ww", b"lost"]), rng.randint(-6, NOW)),
+            seen=rng.randrange(NOW + 3),
+        )
+        for _ in range(rng.choice([0, 5, 40, 150]))
+    ]
+    with open(f"{site.folder}.jsonl", "w") as file:
+        file.write(record_text(site.record))
 
 
 def serve(site):
@@ -151,6 +184,10 @@ def run(site, form):
         command += ["--ignore", name]
     for seconds in site.retired:
         command += ["--retire", show(seconds)]
+    if site.record is not None:
+        command += ["--record", f"{site.folder}.jsonl"]
+    if site.forget is not None:
+        command += ["--forget", show(site.forget)]
     return subprocess.run(command, input="\n".join(site.log).encode(), stdout=subprocess.PIPE)
 
 
@@ -219,22 +256,93 @@ def check_proposal(report, before, after, retired):
     }
 
 
-for seed in range(1200):
+def clashing(site, address, sent):
+    """Returns when each entry that this file clashes with was seen."""
+    own = entry_for(address, sent, seen=None)
+    return [e.seen for e in site.remembered() if e[:3] == own[:3] and e.sha256 != own.sha256]
+
+
+def check_clashes(report, site, served):
+    expected = [
+        dict(address=address, release=release, size=len(sent[0]), time=sent[1], seen=max(seen))
+        for address, release in itertools.product(sorted(ADDRESSES), report["releases"])
+        if (sent := served.get((release, address))) and (seen := clashing(site, address, sent))
+    ]
+    assert report.get("remembered") == (None if site.record is None else expected)
+
+
+def check_new_record(site, served):
+    entries = site.remembered() + [
+        entry_for(address, sent, NOW)
+        for (release, address), sent in served.items()
+        if release in site.log
+    ]
+    latest = {max(other for other in entries if other[:4] == entry[:4]) for entry in entries}
+    expected = record_text(sorted(latest, key=lambda e: (e.address, e.time, e.size, e.sha256)))
+    result = run(site, "record")
+    assert (result.returncode, result.stdout.decode()) == (0, expected)
+
+
+def tied_groups(site, served):
+    """Returns the groups of files that have to share a time, as copies or as links."""
+    inodes = {name: os.stat(f"{site.folder}/{name[0]}/{site.root}{name[1]}").st_ino for name in served}
+    groups = []
+    for name in served:
+        tied = [
+            group
+            for group in groups
+            if served[group[0]][0] == served[name][0]
+            and any(other[1] == name[1] or inodes[other] == inodes[name] for other in group)
+        ]
+        groups = [group for group in groups if group not in tied] + [sum(tied, [name])]
+    return groups
+
+
+def check_choice(site, group, before, after):
+    """Checks that a group passed over no safe time that it should have preferred."""
+    content, chosen = after[group[0]]
+    addresses = {address for _, address in group}
+    own = [before[name][1] for name in group]
+    recorded = [
+        e.time
+        for e in sorted(site.remembered(), key=lambda e: (-e.seen, -e.time))
+        if e.address in addresses and e == entry_for(e.address, (content, e.time), e.seen)
+    ]
+    others = [sent for (_, at), sent in [*before.items(), *after.items()] if at in addresses]
+    safe = [
+        seconds
+        for seconds in own + recorded + list(range(NOW, chosen - 1, -1))
+        if seconds not in site.retired
+        and not any(fools((content, seconds), sent) for sent in others)
+        and not any(clashing(site, address, (content, seconds)) for address in addresses)
+    ]
+    assert chosen in safe if chosen in own else chosen == safe[0]
+
+
+for seed in range(1600):
     print("seed", seed)
     rng = random.Random(seed)
-    site = plan(f"site{seed}", rng, ignored=["shared", "r"] if seed >= 1000 else [])
+    site = plan(f"site{seed}", rng, ignored=["shared", "r"] if 1000 <= seed < 1400 else [])
     build(site, rng)
+    if seed >= 1200:
+        add_record(site, rng)
     before = serve(site)
     result = run(site, "json")
     has_findings = bool(pairs(fools, before, before) | pairs(wastes, before, before))
     has_retired = any(seconds in site.retired for _, seconds in before.values())
-    assert result.returncode == int(has_findings or has_retired)
+    has_clash = any(clashing(site, address, sent) for (_, address), sent in before.items())
+    assert result.returncode == int(has_findings or has_retired or has_clash)
 
     report = json.loads(result.stdout)
     check_findings(report, before)
+    check_clashes(report, site, before)
+    check_new_record(site, before)
     check_history(report, site)
     check_replay(report, before, [name for name in site.log if name != "gone"])
 
     subprocess.run(["sh", "-s", site.folder], input=run(site, "script").stdout, check=True)
-    check_proposal(report, before, serve(site), site.retired)
+    after = serve(site)
+    check_proposal(report, before, after, site.retired)
+    for group in tied_groups(site, before):
+        check_choice(site, group, before, after)
     assert run(site, "report").returncode == 0
