@@ -1,8 +1,8 @@
 // Puts the findings, the replay and the proposal together, in the order that reports give them.
-import ./findings { Clash }
+import ./findings { Clash, shows_clashes }
 import ./proposal
 import ./replay { Replay, Trap, Waste }
-import ./site { File, Time, collide, links_agree }
+import ./site { File, Sighting, Time, clash, collide, links_agree, never_clash }
 import ./survey { Survey }
 
 // Files that share an address, a size and a time, grouped by their contents.
@@ -25,10 +25,11 @@ pub fn analyze(surveyed: Survey, now: Time, retired: [Time] = []) -> Analysis {
   proved require links_agree(surveyed.files)
 
   claim shows_collisions(result.collisions, surveyed.files)
+  claim shows_clashes(result.clashes, surveyed.files, surveyed.sightings)
   claim shows_churn(result.churns, surveyed.files)
-  claim mends(result.changes, surveyed.files, retired)
+  claim mends(result.changes, surveyed.files, surveyed.sightings, retired)
   claim is_exact(result.changes, surveyed.files)
-  claim result.is_clean() == needs_nothing(surveyed.files, retired)
+  claim result.is_clean() == needs_nothing(surveyed.files, surveyed.sightings, retired)
 
   replayed = replay.replay(surveyed.files, surveyed.history.deployments)
   Analysis {
@@ -73,6 +74,8 @@ fn versions_of(files: [File]) -> List<List<File>> {
 }
 
 fn clashes_in(surveyed: Survey) -> List<Clash> {
+  claim shows_clashes(result, surveyed.files, surveyed.sightings)
+
   findings.clashes(surveyed.files, surveyed.sightings)
     .sorted_by(found => (surveyed.addresses[found.file.address][..], found.file.release))
 }
@@ -104,9 +107,9 @@ fn churns_in(surveyed: Survey, replayed: Replay) -> List<Churn> {
 fn changes_for(surveyed: Survey, now: Time, retired: [Time]) -> List<Change> {
   proved require links_agree(surveyed.files)
 
-  claim mends(result, surveyed.files, retired)
+  claim mends(result, surveyed.files, surveyed.sightings, retired)
   claim is_exact(result, surveyed.files)
-  claim if needs_nothing(surveyed.files, retired) { result.is_empty() }
+  claim if needs_nothing(surveyed.files, surveyed.sightings, retired) { result.is_empty() }
 
   files = most_recent_first(surveyed)
   prove links_agree(files)
@@ -114,7 +117,10 @@ fn changes_for(surveyed: Survey, now: Time, retired: [Time]) -> List<Change> {
   changes = list_changes(files, times, surveyed.addresses)
   prove every i in 0..files.size { applied(changes, files[i]) == files[i].at(times[i]) }
   prove is_exact(changes, files)
-  prove if needs_nothing(surveyed.files, retired) { needs_nothing(files, retired) }
+  prove if needs_nothing(surveyed.files, surveyed.sightings, retired) {
+    needs_nothing(files, surveyed.sightings, retired)
+  }
+
   changes
 }
 
@@ -219,14 +225,16 @@ spec fn applied(changes: [Change], file: File) -> File {
 
 // Once the changes are made, different contents at one address never have the same size and time,
 // identical ones have the same time, a browser that filled its cache before isn't fooled, and no
-// file has a retired time.
-spec fn mends(changes: [Change], files: [File], retired: [Time]) -> Bool {
+// file has a retired time or clashes with the record.
+spec fn mends(changes: [Change], files: [File], sightings: [Sighting], retired: [Time]) -> Bool {
   every a in files {
-    not retired.has(applied(changes, a).time) and every b in files {
-      not collide(applied(changes, a), applied(changes, b))
-        and not site.churn(applied(changes, a), applied(changes, b))
-        and not collide(applied(changes, a), b)
-    }
+    not retired.has(applied(changes, a).time)
+      and (every sighting in sightings { not clash(applied(changes, a), sighting) })
+      and every b in files {
+        not collide(applied(changes, a), applied(changes, b))
+          and not site.churn(applied(changes, a), applied(changes, b))
+          and not collide(applied(changes, a), b)
+      }
   }
 }
 
@@ -243,8 +251,8 @@ spec fn is_exact(changes: [Change], files: [File]) -> Bool {
     }
 }
 
-spec fn needs_nothing(files: [File], retired: [Time]) -> Bool {
-  every a in files {
+spec fn needs_nothing(files: [File], sightings: [Sighting], retired: [Time]) -> Bool {
+  never_clash(files, sightings) and every a in files {
     not retired.has(a.time) and every b in files { not collide(a, b) and not site.churn(a, b) }
   }
 }

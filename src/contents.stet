@@ -179,6 +179,13 @@ fn unread(listed: Listing, readings: [Reading]) -> List<Gap> {
 
 // Says of each inode whether it has to be read.
 fn choose(listed: Listing, remembered: [Entry], releases_to_record: Set<Size>) -> List<Bool> {
+  claim result.size == listed.inodes.size
+  claim every a in listed.names {
+    every b in listed.names {
+      if are_rivals(listed, a, b) { result[a.inode] }
+    }
+  }
+
   sizes =
     Set.of(remembered.filter_map(entry => (try listed.address_number(entry.address), entry.size)))
   var is_chosen = find_rivals(listed)

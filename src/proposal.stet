@@ -1,6 +1,6 @@
 // Proposes modification times that end both collisions and needless downloads.
 import graph
-import ./site { Content, File, Sighting, Stamp, Time, churn, clash, collide }
+import ./site { Content, File, Sighting, Stamp, Time, churn, clash, collide, never_clash }
 
 // What browsers may hold under a stamp.
 type Holder = only(Content) | several
@@ -81,12 +81,6 @@ spec fn is_healthy(files: [File]) -> Bool {
     every b in files {
       not collide(a, b) and not churn(a, b) and (a.inode != b.inode or a.time == b.time)
     }
-  }
-}
-
-spec fn never_clash(files: [File], sightings: [Sighting]) -> Bool {
-  every file in files {
-    every sighting in sightings { not clash(file, sighting) }
   }
 }
 

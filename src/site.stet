@@ -54,6 +54,12 @@ pub spec fn clash(file: File, sighting: Sighting) -> Bool {
     and file.time == sighting.time
 }
 
+pub spec fn never_clash(files: [File], sightings: [Sighting]) -> Bool {
+  every file in files {
+    every sighting in sightings { not clash(file, sighting) }
+  }
+}
+
 // Links to one file have its contents and its time.
 pub spec fn links_agree(files: [File]) -> Bool {
   every a in files {
