@@ -42,6 +42,14 @@ pub fn identify(
     and given == digests
     and result.files == files
 
+  claim last read_chosen returned digests and recalls(result, remembered, listed, digests)
+
+  // Just the files of those releases are to be recorded, each with the digest that was read.
+  claim result.to_record.map(each => each.file)
+    == result.files.filter(file => releases_to_record.has(file.release))
+  claim last read_chosen returned digests
+    and every each in result.to_record { digests.get(each.file.inode) == :hashed(each.digest) }
+
   readings = read_chosen(top, listed.inodes, choose(listed, remembered, releases_to_record))
   files = describe(listed, readings)
   Identified {
@@ -60,6 +68,43 @@ spec fn is_as_listed(listed: Listing, name: Name, file: File) -> Bool {
     and listed.inodes.get(name.inode) is some(inode)
     and file.content.size == inode.state.size
     and file.time == inode.state.modified.seconds
+}
+
+// Each entry at a surveyed address has a sighting, and each sighting has an entry.
+spec fn recalls(
+  found: Identified,
+  remembered: [Entry],
+  listed: Listing,
+  readings: [Reading],
+) -> Bool {
+  (every entry in remembered {
+    if listed.address_number(entry.address) is not none {
+      any sighting in found.sightings { stands_for(sighting, entry, found.files, listed, readings) }
+    }
+  })
+    and every sighting in found.sightings {
+      any entry in remembered { stands_for(sighting, entry, found.files, listed, readings) }
+    }
+}
+
+// The sighting says what the entry does. Each file with its address and size was read, and has its
+// Content exactly when it has the entry's digest.
+spec fn stands_for(
+  sighting: Sighting,
+  entry: Entry,
+  files: [File],
+  listed: Listing,
+  readings: [Reading],
+) -> Bool {
+  listed.address_number(entry.address) == sighting.address
+    and (sighting.content.size, sighting.time, sighting.seen)
+      == (entry.size, entry.time, entry.seen)
+    and every file in files {
+      if file.address == sighting.address and file.content.size == entry.size {
+        readings.get(file.inode) is some(:hashed(digest))
+          and (file.content == sighting.content) == (digest == entry.sha256)
+      }
+    }
 }
 
 // Returns a file for each name, unless its inode couldn't be read.
@@ -126,6 +171,14 @@ fn content_ids(readings: [Reading]) -> (List<Size?>, Map<Digest, Size>) {
     }
   }
 
+  claim every i in 0..readings.size {
+    if readings[i] is :hashed(digest) {
+      result.1.has(digest) and result.0[i] == result.1.get(digest)
+    }
+  }
+
+  claim every digest, id in result.1 { readings.get(id) == :hashed(digest) }
+
   var ids = List<Size?>(), first_inodes = Map<Digest, Size>()
   for inode, reading in readings {
     invariant ids.size == inode
@@ -183,6 +236,19 @@ fn choose(listed: Listing, remembered: [Entry], releases_to_record: Set<Size>) -
   claim every a in listed.names {
     every b in listed.names {
       if are_rivals(listed, a, b) { result[a.inode] }
+    }
+  }
+
+  claim every name in listed.names {
+    if releases_to_record.has(name.release) { result[name.inode] }
+  }
+
+  claim every name in listed.names {
+    every entry in remembered {
+      if listed.address_number(entry.address) == name.address
+          and entry.size == listed.inodes[name.inode].state.size {
+        result[name.inode]
+      }
     }
   }
 

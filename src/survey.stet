@@ -46,12 +46,24 @@ pub fn gather(
   claim if succeeds {
     last contents.identify(listed: walked) returned identified
       and result.files == identified.files
+      and result.sightings == identified.sightings
+      and result.to_record == identified.to_record
       and (result.gaps == walked.gaps + identified.gaps
         or walked.gaps.size + identified.gaps.size == 0)
   }
 
   claim before contents.identify(listed: walked) {
     last listing.list returned first and first == walked
+  }
+
+  // All of the old record is compared, and a new one gets just the deployed releases' files.
+  claim before contents.identify(remembered: given) { given == remembered }
+  claim if succeeds and is_for_record {
+    every file: File {
+      result.to_record.any(each => each.file == file)
+        == (result.files.has(file)
+          and result.history.deployments.any(each => each.release == file.release))
+    }
   }
 
   // A survey is only complete if a walk after the reading found just what the one before it did.
