@@ -18,7 +18,11 @@ import ./time_text { WrittenTime }
 claim never uses files except [files.read]
 claim never uses programs
 
-// An incomplete survey gives no script.
+// An incomplete survey gives no script and no record.
+claim before record.text(_) {
+  last survey.gather returned surveyed and surveyed.gaps.is_empty()
+}
+
 claim before script.write(_, _) {
   last survey.gather returned surveyed and surveyed.gaps.is_empty()
 }
@@ -69,6 +73,14 @@ table Status | exit_code: u8 {
 }
 
 fn read_record(options: Options) -> List<Entry> {
+  // Just the entries that were seen before --forget are dropped.
+  claim if succeeds and options.record is not none {
+    last record.parse returned parsed and every entry: Entry {
+      result.has(entry)
+        == (parsed.has(entry) and not (options.forget is some(time) and entry.seen < time.seconds))
+    }
+  }
+
   file = options.record else return []
   record.forget(record.parse(io.reader(file.path()).read_all()), options.forget?.seconds)
 }
@@ -89,6 +101,18 @@ fn run(options: Options) -> Status {
   claim before analysis.analyze(given, _, _) { last survey.gather returned seen and given == seen }
   claim before script.write(changes, given) {
     last analysis.analyze(seen, _, _) returned found and changes == found.changes and given == seen
+  }
+
+  // The survey is given all of the old record, and a new one loses nothing of either.
+  claim before survey.gather(remembered: given) {
+    last read_record returned entries and given == entries
+  }
+
+  claim before record.text(renewed) {
+    last read_record returned entries
+      and record.keeps(renewed, entries)
+      and last survey.Survey.entries returned added
+      and record.keeps(renewed, added)
   }
 
   log = io.reader_or_stdin(options.log.path()).read_all()

@@ -9,6 +9,8 @@ pub data Entry { address: Text, size: Int, time: Time, sha256: Digest, seen: Tim
 
 pub Entry is Json
 
+fn Entry.version(self) -> (Str, Time, Int, Digest) { (@address, @time, @size, @sha256) }
+
 data Count is Json { entries: Int }
 
 pub type Damage =
@@ -54,15 +56,32 @@ pub fn forget(take entries: List<Entry>, cutoff: Time?) -> List<Entry> {
 
 // Sorts the entries, and keeps the latest of those that differ in nothing but `seen`.
 pub fn merge(entries: [Entry]) -> List<Entry> {
+  claim keeps(result, entries)
+  claim every entry in result { entries.has(entry) }
+
   var latest = Map<(Str, Time, Int, Digest), Size>()
   for at, entry in entries {
-    edit best = latest.get_or_insert((entry.address[..], entry.time, entry.size, entry.sha256), at)
+    invariant every key, kept in latest { kept < at and entries[kept].version() == key }
+    invariant every done in entries[..at] {
+      latest.get(done.version()) is some(kept) and entries[kept].seen >= done.seen
+    }
+
+    edit best = latest.get_or_insert(entry.version(), at)
     if entry.seen > entries[best].seen { best = at }
   }
 
   var merged = latest.map((_, at) => entries[at])
   merged.sort_by(entry => (entry.address[..], entry.time, entry.size, entry.sha256.bytes[..]))
   merged
+}
+
+// Each of the earlier entries is still there, and was seen no earlier.
+pub spec fn keeps(later: [Entry], earlier: [Entry]) -> Bool {
+  every entry in earlier {
+    any kept in later {
+      kept == Entry { ..entry, seen: kept.seen } and kept.seen >= entry.seen
+    }
+  }
 }
 
 pub fn text(entries: [Entry]) -> Text {
