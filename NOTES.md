@@ -38,6 +38,6 @@ None.
 - A change to a hard-linked file reaches all of its names, including any that weren't surveyed.
 - Versions that are tied together by links take one time. The record may have it at any of their addresses, and it has to be safe at all of them. A retired time is never taken from the record.
 - A record that lacks its last newline is cut short. A line is malformed if it's blank, has a missing, repeated or unknown field, a negative size or an address that doesn't start with `/`, or is a count that isn't last. The order of the fields and JSON's spacing don't matter.
-- `--forget` stands for the start of its second, so an entry that was seen in that second is kept. It never drops the entry for a file that's on the disk.
+- `--forget` stands for the start of its second, so an entry that was seen in that second is kept. It drops nothing that the survey adds to a new record.
 - A file has to be read if it has the address and size of another file or of an entry that isn't forgotten, or if it goes into a new record. So an unreadable file can be a gap with a record, and not without one.
 - In JSON and in a record, a name's byte that isn't UTF-8 appears as the character U+10FE00 plus that byte. In the report it's U+FFFD, as is a control character.
