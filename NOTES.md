@@ -1,7 +1,7 @@
 # Notes
 
 ## Open questions about the spec
-None.
+- Should a star be refused when it matches a logged name whose release is gone? For now it isn't: the ticket says that a NAME which matches no folder does nothing, and nothing is left to hide. The same name spelled out is still refused, so the two differ there.
 
 ## Rules that must always hold
 1. If two retained releases have different contents behind the same size and time at an address, I'm told, however far apart they were deployed. The same goes for identical contents with different times. Nothing else is reported as either.
@@ -23,9 +23,10 @@ None.
 - The program never sets a time. It prints a shell script that does.
 - Nothing is promised at an address below a `--skip` or outside `--root`. A changed time reaches every link to its file, so it can cause a collision there.
 - A time in the future is kept like any other, and given to the version's other copies.
-- Every folder directly in RELEASES is a release unless `--ignore` names it, and is compared even if it was never deployed. A link there, such as `current`, is a release only if the log names it, and ignoring it doesn't excuse the links that go through it.
+- Every folder directly in RELEASES is a release unless an `--ignore` NAME matches it, and is compared even if it was never deployed. A link there, such as `current`, is a release only if the log names it, and ignoring it doesn't excuse the links that go through it.
 - A link that the log names is taken for a release that has always led where it does today, so links through it are followed.
-- An `--ignore` NAME that's in the log is refused, even if it matches no folder.
+- An `--ignore` NAME that's in the log is refused, even if it matches no folder. So is one whose stars match a retained release that the log names, be it a folder or a link, since leaving that out would break rule 10.
+- A star in an `--ignore` NAME can't be escaped, so the NAME for a folder that's called `a*` also matches `ab`.
 - An address is a regular file's path below the release's root. Pipes, sockets, devices and dangling links have none.
 - A link, a `--root` folder or a logged release whose way meets an unlogged link directly in RELEASES is a gap, which names the first such link. If `current` itself isn't there, a link through it just dangles.
 - Other links are followed to where they lead today. One that leaves RELEASES, loops or leads to a folder above itself makes the survey incomplete, and so does a release that lacks the `--root` folder. A `--root` that has `..` in it is refused.
