@@ -35,7 +35,7 @@ data Options {
   log: cli.FileOrDash,  // the deployments, oldest first, with a release's name on each line
   root: Text?,  // the folder inside each release that the server serves, such as public
   skip: List<Text>,  // leave out an address and all that's below it, such as /uploads
-  ignore: List<Text>,  // a folder in RELEASES that isn't a release, such as shared
+  ignore: List<Text>,  // folders in RELEASES that aren't releases, such as shared or 'tmp.*'
   retire: List<WrittenTime>,  // let no file keep this time, such as one the build gives to all
   record: cli.File?,  // what was served before, as --format record printed it
   forget: WrittenTime?,  // drop the entries of --record that were seen before this time

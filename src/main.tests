@@ -224,27 +224,28 @@ fn build_site_with_shared() {
   build("shared/app.log", "started\n", 1)
 }
 
+const clean_report = """
+  Surveyed 2 files at 1 address in 2 releases. The live one is r2.
+
+  Changed but looks unchanged: 0 collisions
+
+  Unchanged but looks changed: 0 addresses
+
+  Replay, for a reader who fetches every address after every deployment
+    #  release    downloads  needless  wasted bytes  stale
+    1  r1                 1         0             0      0
+    2  r2                 1         0             0      0
+    Wasted: 0 bytes. With the unluckiest skips at each address: 0 bytes.
+
+  Proposed times: 0 files to change
+
+  """
+
 test "an ignored folder isn't a release, so it needs no --root folder" with scenarios {
-  stdout = """
-    Surveyed 2 files at 1 address in 2 releases. The live one is r2.
-
-    Changed but looks unchanged: 0 collisions
-
-    Unchanged but looks changed: 0 addresses
-
-    Replay, for a reader who fetches every address after every deployment
-      #  release    downloads  needless  wasted bytes  stale
-      1  r1                 1         0             0      0
-      2  r2                 1         0             0      0
-      Wasted: 0 bytes. With the unluckiest skips at each address: 0 bytes.
-
-    Proposed times: 0 files to change
-
-    """
   options = "--root public --ignore shared"
   with_tool(() => {
     build_site_with_shared()
-    expect survey_with(options, "r1\nr2\n") == CommandResult { exit_code: 0, stdout }
+    expect survey_with(options, "r1\nr2\n") == CommandResult { exit_code: 0, stdout: clean_report }
     script = survey_with("{options} --format script", "r1\nr2\n")
     expect script.exit_code == 0 and script.stdout.starts_with("#!/bin/sh")
   })
@@ -301,6 +302,125 @@ test "a name that's anywhere in the log can't be ignored" with scenarios {
   with_tool(() => {
     build_site_with_shared()
     expect survey_with(options, "r0\nr1\nr2\n") == CommandResult { exit_code: 2, stderr }
+  })
+}
+
+fn build_site_with_failed_builds() {
+  build("r1/public/index.html", "Polls close at 8\n", 1)
+  build("r2/public/index.html", "Polls close at 10\n", 1)
+  build("tmp.x7Qa/build.log", "failed\n", 1)
+  build("tmp.B2/public/index.html", "Polls\n", 1)
+}
+
+test "a star leaves out failed builds, in every format" with scenarios {
+  options = "--root public --ignore 'tmp.*'"
+  served = record_of([entry_line("/gone.html", "", long_ago, november_3)])
+  renewal = "{options} --skip /index.html --record served.jsonl --format record"
+  with_tool(() => {
+    build_site_with_failed_builds()
+    write_file("served.jsonl", served)
+    expect survey_with(options, "r1\nr2\n") == CommandResult { exit_code: 0, stdout: clean_report }
+    expect survey_with(renewal, "r1\nr2\n") == CommandResult { exit_code: 0, stdout: served }
+    script = survey_with("{options} --format script", "r1\nr2\n")
+    expect script.exit_code == 0 and script.stdout.starts_with("#!/bin/sh")
+  })
+}
+
+test "a folder that no star matches is still a gap" with scenarios {
+  counts = `"kind":"new","downloads":1,"needless":0,"wasted_bytes":0,"stale":0}`
+  stdout = `{"releases":["r1","r2","shared"],"live":"r2","not_retained":[],`
+    + `"gaps":[{"path":"shared/public","reason":"no such file or folder"}],`
+    + `"collisions":[],"churn":[],"replay":[{"number":1,"release":"r1",`
+    + counts
+    + `,{"number":2,"release":"r2",`
+    + counts
+    + `],"wasted_bytes":0,"most_wasted_bytes":0,"changes":[]}`
+    + "\n"
+  with_tool(() => {
+    build_site_with_failed_builds()
+    build("shared/app.log", "started\n", 1)
+    expect survey_with("--root public --ignore 'tmp.*' --format json", "r1\nr2\n")
+      == CommandResult { exit_code: 3, stdout }
+  })
+}
+
+// The JSON for a site with nothing wrong, of which only r1 was deployed.
+fn clean_json(releases: [Text], downloads: Int) -> Text {
+  """
+    \{"releases":["{releases.join("\",\"")}"],"live":"r1","not_retained":[],"gaps":[],
+    "collisions":[],"churn":[],"replay":[\{"number":1,"release":"r1","kind":"new",
+    "downloads":{downloads},"needless":0,"wasted_bytes":0,"stale":0}],
+    "wasted_bytes":0,"most_wasted_bytes":0,"changes":[]}
+    """.replace("\n", "")
+    + "\n"
+}
+
+fn expect_ignored(patterns: [Text], left_out: [Text], kept: [Text]) {
+  options = patterns.map(pattern => "--ignore '{pattern}' ").join("") + "--format json"
+  releases = ["r1"] + kept
+  for at, folder in releases + left_out { build("{folder}/index.html", "x".repeat(at), 1) }
+  expect survey_with(options, "r1\n")
+    == CommandResult { exit_code: 0, stdout: clean_json(releases, downloads: 1) }
+}
+
+test "a star's NAME has to match the whole name, in the same case" with scenarios {
+  with_tool(() => expect_ignored(["tmp.*"], left_out: ["tmp.", "tmp.x7Qa"], kept: [
+    "Tmp.1", "old-tmp.1", "tmp", "tmpx1",
+  ]))
+}
+
+test "stars go anywhere, and NAMEs may overlap or match nothing" with scenarios {
+  with_tool(
+    () => expect_ignored(
+      ["*-old*", "*.part", ".**", "none*", "ab*ba"],
+      left_out: ["r1-old", "r1-old-2", ".r2.part", "r3.part.part", "abba"],
+      kept: ["aba", "r4.parts"],
+    )
+  )
+}
+
+test "every character but a star stands for itself" with scenarios {
+  with_tool(
+    () => expect_ignored(["t?*", "[ab]*", "c\\*"], left_out: ["t?1", "[ab]1", "c\\1"], kept: [
+      "a1", "c*", "tx1",
+    ])
+  )
+}
+
+test "many stars against a long name don't hold the survey up" with scenarios {
+  long = "a".repeat(200)
+  with_tool(() => expect_ignored(["*a".repeat(20) + "*b"], left_out: ["{long}b"], kept: [long]))
+}
+
+test "a star matches nothing inside a release, and --skip takes it literally" with scenarios {
+  with_tool(() => {
+    for name in ["r1/index.html", "r1/tmp.notes", "r1/tmp.d/x", "tmp.1/index.html"] {
+      build(name, name, 1)
+    }
+
+    expect survey_with("--ignore '*tmp.*' --skip '/tmp.*' --format json", "r1\n")
+      == CommandResult { exit_code: 0, stdout: clean_json(["r1"], downloads: 3) }
+  })
+}
+
+test "a star can't hide a deployed release, be it a folder or a link" with scenarios {
+  (pattern, name) =
+    each(("*", "tmp.B2"), ("tmp.*", "tmp.B2"), ("*2", "tmp.B2"), ("r*", "r2"), ("l*", "link"))
+  options = "--root public --ignore '{pattern}' --format {each(Format.all).name}"
+  stderr = "unchanged: the log names {name}, so --ignore can't leave it out\n"
+  with_tool(() => {
+    build_site_with_failed_builds()
+    file_details.make_symlink("r1", "site/link")
+    expect survey_with(options, "r0\ntmp.B2\nlink\nr2\n") == CommandResult { exit_code: 2, stderr }
+  })
+}
+
+test "a star may match a logged release that's gone, which is still listed" with scenarios {
+  with_tool(() => {
+    build_site_with_failed_builds()
+    spelled_out = survey_with("--root public --ignore tmp.x7Qa --ignore tmp.B2", "tmp.0\nr1\n")
+    expect spelled_out.exit_code == 0 and spelled_out.stdout.contains("not retained: tmp.0\n")
+    expect survey_with("--root public --ignore 'tmp.*'", "tmp.0\nr1\n") == spelled_out
   })
 }
 

@@ -1,6 +1,7 @@
 // Gathers what's on the disk and in the log. This and its helpers are all that touch the site.
 import ./contents { Hashed }
 import ./deployments { History }
+import ./ignoring { is_ignored }
 import ./listing { Gap, Scope, State }
 import ./record { Entry }
 import ./site { File, Sighting, Time, links_agree }
@@ -75,7 +76,7 @@ pub fn gather(
 
   claim if succeeds { links_agree(result.files) }
 
-  // A release that was ever deployed can't be ignored.
+  // A release that was ever deployed can't be ignored by its name, even once it's gone.
   claim if succeeds {
     last deployments.logged_names returned names and every name in names { not ignored.has(name) }
   }
@@ -117,10 +118,15 @@ fn releases_in(top: listing.Top, logged: [Text], ignored: [Text]) -> List<Text> 
   // Just the folders with an ignored name are left out.
   claim if succeeds {
     last listing.Top.release_names returned found and every name: Text {
-      result.has(name) == (found.has(name) and not ignored.has(name))
+      result.has(name) == (found.has(name) and not is_ignored(name, ignored))
     }
   }
 
-  releases = top.release_names().filter(name => not ignored.has(name))
+  present = top.release_names()
+  if logged.first_where(each => is_ignored(each, ignored) and present.has(each)) is some(name) {
+    fail deployments.LogError.names_ignored(name)
+  }
+
+  releases = present.filter(name => not is_ignored(name, ignored))
   releases.sorted_by(name => logged.find(name) else logged.size)
 }

@@ -86,6 +86,28 @@ test "a release that's renamed before it's looked up is a gap" {
   expect surveyed.gaps == [Gap { path: "0", reason: "no such file or folder" }]
 }
 
+test "a build that's renamed midway does no harm, if a star matches both names" {
+  build_site()
+  before = gather("site", "a\nb", Scope {})
+  Fs.files["site/tmp.1/x"] = []
+  turn = each(0..=100)
+  var meddler = Meddler { from: "site/tmp.1", to: "site/tmp.2", lookups_left: turn }
+  surveyed = with FileInfo = edit meddler { gather("site", "a\nb", Scope {}, ["tmp.*"]) }
+  expect surveyed == before
+  if turn == 100 { expect meddler.lookups_left >= 0 }  // Every lookup has had its turn.
+}
+
+test "a star can't hide a logged release that comes back midway" {
+  build_site()
+  Fs.files["site/tmp.1/x"] = []
+  var meddler = Meddler { from: "site/tmp.1", to: "site/tmp.2", lookups_left: 0 }
+  with FileInfo = edit meddler {
+    expect gather("site", "tmp.2\nb", Scope {}, ["tmp.*"]) fails deployments.LogError.names_ignored(
+      "tmp.2"
+    )
+  }
+}
+
 test "a file that moves into a folder that has been walked isn't lost" {
   for path in ["site/a/d/x", "site/a/e/y"] { Fs.files[path] = [] }
   var meddler = Meddler { from: "site/a/e/y", to: "site/a/d/y", lookups_left: each(0..20) }
