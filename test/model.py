@@ -8,6 +8,7 @@ import itertools
 import json
 import os
 import random
+import re
 import subprocess
 import time
 
@@ -31,6 +32,7 @@ class Site:
     ignored: list  # folders that aren't releases, though releases and "current" may link to them
     record: list = None
     forget: int = None
+    patterns: list = None  # what --ignore is given, if not the ignored folders' own names
 
     def releases(self):
         return RELEASES + ["current"] * ("current" in self.log)
@@ -118,6 +120,30 @@ def add_record(site, rng):
         file.write(record_text(site.record))
 
 
+def matches(pattern, name):
+    return re.fullmatch(".*".join(map(re.escape, pattern.split("*"))), name)
+
+
+def add_stars(site, rng):
+    """Gives each ignored folder a pattern that matches it, and no release that was never logged."""
+    def blur(name):
+        for _ in range(rng.randint(1, 3)):
+            start = rng.randint(0, len(name))
+            name = f"{name[:start]}*{name[start + rng.choice([0, 0, 1, 2, 9]):]}"
+        return name
+
+    def pattern_for(name):
+        pattern = blur(name)
+        unlogged = [release for release in RELEASES if release not in site.log]
+        return pattern_for(name) if any(matches(pattern, each) for each in unlogged) else pattern
+
+    site.patterns = [pattern_for(name) for name in site.ignored] + rng.choice([[], ["g*"], ["c*"]])
+
+
+def hides_a_release(site):
+    return any(matches(each, name) for each in site.patterns for name in site.log if name != "gone")
+
+
 def serve(site):
     """Returns the bytes and the time that a server would send for each release and address."""
     served = {}
@@ -180,7 +206,7 @@ def run(site, form):
         command += ["--root", site.root]
     for address in site.skipped:
         command += ["--skip", address]
-    for name in site.ignored:
+    for name in site.patterns or site.ignored:
         command += ["--ignore", name]
     for seconds in site.retired:
         command += ["--retire", show(seconds)]
@@ -319,13 +345,25 @@ def check_choice(site, group, before, after):
     assert chosen in safe if chosen in own else chosen == safe[0]
 
 
-for seed in range(1600):
+refusals = 0
+for seed in range(1900):
     print("seed", seed)
     rng = random.Random(seed)
-    site = plan(f"site{seed}", rng, ignored=["shared", "r"] if 1000 <= seed < 1400 else [])
+    ignored = ["shared", "r"] if 1000 <= seed < 1400 else []
+    if seed >= 1600:
+        ignored = ["shared", "tmp.x7Qa", rng.choice([".r1", "r?", "[r]1", "r\\1", "R1", "r1-old"])]
+    site = plan(f"site{seed}", rng, ignored)
     build(site, rng)
     if seed >= 1200:
         add_record(site, rng)
+    if seed >= 1600:
+        add_stars(site, rng)
+        if hides_a_release(site):
+            result = run(site, rng.choice(["report", "json", "script", "record"]))
+            assert (result.returncode, result.stdout) == (2, b"")
+            refusals += 1
+            continue
+
     before = serve(site)
     result = run(site, "json")
     has_findings = bool(pairs(fools, before, before) | pairs(wastes, before, before))
@@ -346,3 +384,5 @@ for seed in range(1600):
     for group in tied_groups(site, before):
         check_choice(site, group, before, after)
     assert run(site, "report").returncode == 0
+
+assert 30 <= refusals <= 150, refusals
