@@ -2,6 +2,9 @@
 import glob
 
 pub fn is_ignored(name: Str, patterns: [Text]) -> Bool {
+  // Without a star, just the names that are spelled out are ignored.
+  claim if patterns.all(pattern => not pattern.has('*')) { result == patterns.has(name) }
+
   patterns.any(pattern => matches(pattern, name))
 }
 

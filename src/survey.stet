@@ -81,6 +81,11 @@ pub fn gather(
     last deployments.logged_names returned names and every name in names { not ignored.has(name) }
   }
 
+  // Each choice of releases is given the whole log, and just what --ignore said.
+  claim before releases_in(_, names, patterns) {
+    last deployments.logged_names returned all_names and names == all_names and patterns == ignored
+  }
+
   logged = deployments.logged_names(log)
   if logged.first_where(each => ignored.has(each)) is some(name) {
     fail deployments.LogError.names_ignored(name)
@@ -120,6 +125,12 @@ fn releases_in(top: listing.Top, logged: [Text], ignored: [Text]) -> List<Text> 
     last listing.Top.release_names returned found and every name: Text {
       result.has(name) == (found.has(name) and not is_ignored(name, ignored))
     }
+  }
+
+  // No star hides a deployed release, whatever it matches.
+  claim if succeeds {
+    last listing.Top.release_names returned found
+      and every name in logged { result.has(name) == found.has(name) }
   }
 
   present = top.release_names()
