@@ -39,3 +39,42 @@ I saw each of these. None breaks a written rule, but each could hurt. README.md 
 - **Size:** 2,000 releases of 200 files, and 10,000 deployments of 25,000 addresses, took 4 seconds each. A log of a million lines took 1, and 100,000 links took 11.
 
 I didn't try a second disk, a user without permission to read, or a real web server.
+
+## 2027-01-07, at 4265d8e
+A second look at the same code, where the review above didn't go. One more bug, which stops deployments but sets no wrong time. The bug above is still open.
+
+### Bug: with 42 releases that each link to the one before, every script refuses to run
+Each release has one page, and a link to the previous release:
+
+    for i in $(seq 42); do
+      mkdir -p releases/r$i; printf '%02d\n' $i > releases/r$i/index.html
+      ln -s ../r$((i - 1)) releases/r$i/previous; echo r$i >> deployed.log
+    done
+    touch -d 1980-01-01T00:00:00Z releases/*/index.html
+    tmp/main releases deployed.log --format script > fix.sh
+    sh fix.sh releases
+
+- **The right answer** is a script that sets the times and exits with 0, as it does with 41 releases. The survey is called complete, and nothing has changed since, so by README.md the script's check has no cause to refuse.
+- **The program's** script sets no time and exits with 1. After an error from `stat` about too many levels of links, it says that `./r42/previous/…/index.html`, with `previous` 41 times, "has changed since the survey", and to "survey again". Linux can't open that path, so no server could serve it.
+- Surveying again gives the same refusal, so the collisions stay, and README.md's routine stops before the switch. `--skip /previous/previous` gets around it.
+
+### For the owner to decide
+I saw each of these. None breaks a written rule. The first three can leave a reader with a wrong page, with exit code 0 and no warning.
+
+1. **A new release that's a link goes live unfixed.** Let r1 and r2 be links to `builds/a` and `builds/b`, whose pages collide. Log r1, add `--ignore builds` to the routine, and deploy r2. A link isn't a release until it's logged, which is after the script has run, so the routine succeeds with the collision live. Should the routine rule out such links, or tell the survey which release is new?
+2. **The times don't protect a server that compares only the date.** Deploy `Polls close at 8`, `at 9` and `at 10`, all built with the time 1980. The routine dates the first two today, and leaves the third at 1980, since its size differs. Python's `http.server` then answers 304 to a reader who holds `at 9`. SPEC.md assumes a server that compares the size too, but `If-Modified-Since` carries none. Should README.md warn of that?
+3. **A record doesn't say which `--root` it was made with.** Record r1's `public/i.html` without `--root`, delete r1, and survey a colliding r2 with that record and `--root public`. The clash is missed. An empty `--root ''`, as from an unset variable, is taken for none. Should a record that shares no address with the site draw a warning?
+4. **The routine doesn't check that `$new` is there.** A typo, or a rollback to a deleted release, is logged and leaves `current` dangling before the last renewal fails. The routine then refuses to deploy even a good release, until the log is mended by hand. It can't make a site's first deployment either, since the log is empty.
+5. **A shared folder costs its full size in every release.** With `--ignore shared`, 100 releases that link to the same 200,000 uploads took 69 seconds and 3.3 GB. One release took 1 second and 131 MB. The routine surveys three times.
+6. **A link whose own path is about 5 KB makes the survey incomplete,** with "the path or the operation is invalid", though a file beside it is surveyed. And two releases nested 5,000 folders deep were still being surveyed when I stopped at 100 seconds, while 200 deep took no time.
+7. **`--now @5` is refused,** though `--retire` and `--forget` take that form, and README.md calls all three a TIME.
+
+### What else I tried, and found right
+- **Permissions:** modes 000, 400 and 100 on RELEASES, a release, a folder, a file, an ignored folder and the log. What can't be read gives exit code 2 or 3, as does running out of open files.
+- **Names:** 269 odd ones, including every single byte that can be a name, as folders, files, link targets and dangling links. Each went through the report, JSON, a record that Python rewrote with CRLF and escapes, and the script in dash and bash.
+- **Arguments:** options before RELEASES, odd names for it, and absolute links with RELEASES given as `.`, `..` or `../releases`.
+- **Scripts:** two at once, `POSIXLY_CORRECT` and other settings that could change what `stat` prints, and an immutable file, after which a new script finishes the job.
+- **Files:** two of 4.6 GB that differ only at the end, and one swapped for a pipe or a link to `/dev/zero` during the survey, which gives exit code 3.
+- **Size:** 10,000 deployed releases of 100 files took 15 seconds for a record. With a million different addresses, the report took 12.
+
+I didn't try a second disk inside RELEASES, or a server that sends an `ETag`.
