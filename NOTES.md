@@ -1,7 +1,7 @@
 # Notes
 
 ## Open questions about the spec
-- Should a star be refused when it matches a logged name whose release is gone? For now it isn't: the ticket says that a NAME which matches no folder does nothing, and nothing is left to hide. The same name spelled out is still refused, so the two differ there.
+None.
 
 ## Rules that must always hold
 1. If two retained releases have different contents behind the same size and time at an address, I'm told, however far apart they were deployed. The same goes for identical contents with different times. Nothing else is reported as either.
@@ -25,7 +25,7 @@
 - A time in the future is kept like any other, and given to the version's other copies.
 - Every folder directly in RELEASES is a release unless an `--ignore` NAME matches it, and is compared even if it was never deployed. A link there, such as `current`, is a release only if the log names it, and ignoring it doesn't excuse the links that go through it.
 - A link that the log names is taken for a release that has always led where it does today, so links through it are followed.
-- An `--ignore` NAME that's in the log is refused, even if it matches no folder. So is one whose stars match a retained release that the log names, be it a folder or a link, since leaving that out would break rule 10.
+- An `--ignore` NAME that's in the log is refused, even if it matches no folder. So is one whose stars match a retained release that the log names, be it a folder or a link, since leaving that out would break rule 10. A star that matches only a logged name whose release is gone isn't refused.
 - A star in an `--ignore` NAME can't be escaped, so the NAME for a folder that's called `a*` also matches `ab`.
 - An address is a regular file's path below the release's root. Pipes, sockets, devices and dangling links have none.
 - A link, a `--root` folder or a logged release whose way meets an unlogged link directly in RELEASES is a gap, which names the first such link. If `current` itself isn't there, a link through it just dangles.
