@@ -721,3 +721,22 @@ test "the script gives a page that has come back the time that readers hold" wit
     expect survey_with("{options} --forget @11", "a").stdout.ends_with("@{new_year} \\\n  ./a/x\n")
   })
 }
+
+fn build_two_releases(second: Str = "r2") {
+  build("r1/index.html", "Polls close at 8\n", 1)
+  build("{second}/index.html", "Polls close at 10\n", 1)
+}
+
+fn is_refusal(result: CommandResult, culprit: Str) -> Bool {
+  result.exit_code == 2 and result.stdout == "" and result.stderr.contains(culprit)
+}
+
+test "a second --record is refused" with scenarios {
+  options = "--record a.jsonl --record b.jsonl --format {each(Format.all).name}"
+  with_tool(() => {
+    build_two_releases()
+    write_file("a.jsonl", record_of([entry_line("/gone.html", "", long_ago, november_3)]))
+    write_file("b.jsonl", record_of([]))
+    expect is_refusal(survey_with(options, "r1\nr2\n"), "--record")
+  })
+}
