@@ -740,3 +740,18 @@ test "a second --record is refused" with scenarios {
     expect is_refusal(survey_with(options, "r1\nr2\n"), "--record")
   })
 }
+
+test "a new record has the entries of every record that's named, or isn't printed" with scenarios {
+  names = List.filled_by(each(1..=3), _ => each("a", "b"))
+  options = names.map(name => "--record{each(" ", "=")}{name} --format record").join(" ")
+  with_tool(() => {
+    build_two_releases()
+    for name in names {
+      write_file(name, record_of([entry_line("/{name}", "", 1, 2)]))
+    }
+
+    result = survey_with(options, "r1\n")
+    expect names.all(name => result.stdout.contains(entry_line("/{name}", "", 1, 2)))
+      or (names.size > 1 and is_refusal(result, "--record"))
+  })
+}
