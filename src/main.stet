@@ -145,8 +145,17 @@ fn complain(status: Status, message: Str) -> u8 {
   io.report(status.exit_code, "unchanged: {system.unquoted_line(message)}")
 }
 
+// `cli.read` keeps just the last value of a repeated option, unless it refuses every repeat.
+fn is_repeated(option: Str) -> Bool {
+  words = Env.args()
+  end = words.find_where(word => word == "--") else words.size
+  words[..end].count(word => word.cut('=').0 == option) > 1
+}
+
 fn main() -> u8 {
   options = cli.read<Options>("unchanged") catch e { return cli.report(e) }
+  if is_repeated("--record") { return complain(:failed, "--record can be given only once") }
+
   status = run(options) catch e {
     return match e {
       io.Error(failure) => complain(:failed, "{failure}")

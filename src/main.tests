@@ -755,3 +755,12 @@ test "a new record has the entries of every record that's named, or isn't printe
       or (names.size > 1 and is_refusal(result, "--record"))
   })
 }
+
+test "a value or an operand that's spelled --record isn't a second one" with scenarios {
+  with_tool(() => {
+    build_two_releases()
+    write_file("a", record_of([]))
+    write_file("--record", "r1\n")
+    expect run_command("--record a --ignore=--record -- site --record").exit_code == 0
+  })
+}
