@@ -764,3 +764,11 @@ test "a value or an operand that's spelled --record isn't a second one" with sce
     expect run_command("--record a --ignore=--record -- site --record").exit_code == 0
   })
 }
+
+test "a log is refused for a / in a name, or a comment that's a folder's name" with scenarios {
+  (second, log, line) = each(("r2", "r1/\nr2\n", "r1/"), ("#2", "r1\n#2\n", "#2"))
+  with_tool(() => {
+    build_two_releases(second)
+    expect is_refusal(survey_with("--format {each(Format.all).name}", log), line)
+  })
+}
