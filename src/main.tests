@@ -772,3 +772,37 @@ test "a log is refused for a / in a name, or a comment that's a folder's name" w
     expect is_refusal(survey_with("--format {each(Format.all).name}", log), line)
   })
 }
+
+test "however a line gives a release's name or path, it's recorded or the line is refused"
+    with scenarios {
+  name = each("r2", "#2", "#", "# r 2", "r#2", ".r2")
+  spelling = "{each("", "./", "site/", "/here/site/")}{name}"
+  line = if spelling.starts_with("#") { spelling } else { spelling + each("", "/", "/.") }
+  (before, after) = each(("", "\nr1"), ("r1\n", ""), ("r1\r\n \t", " \r\nr1\r\n"))
+  with_tool(() => {
+    build("r1/x", "1", 1)
+    build("builds/x", "2", 1)
+    if each(false, true) {
+      file_details.make_symlink("builds", path_of(name))
+    } else {
+      io.rename("site/builds", path_of(name))
+    }
+
+    result = survey_with("--format record", "{before}{line}{after}")
+    if line == name and not name.starts_with("#") {
+      expect result.stdout.contains(entry_line("/x", "2", 1, new_year))
+    } else {
+      expect is_refusal(result, line)
+    }
+  })
+}
+
+test "any other comment means nothing" (remark: Text) with scenarios {
+  comments = "#notes\n#2/\n# 2\n#2 failed\n#\n##{remark.replace("\n", "")}\n"
+  with_tool(() => {
+    build_two_releases("#2")
+    build("#notes", "a plain file", 1)
+    plain = survey_with("", "r1\n")
+    expect plain.exit_code == 0 and survey_with("", "r1\n{comments}") == plain
+  })
+}
