@@ -14,19 +14,36 @@ pub data History {
   missing: List<Text>,  // names in the log that aren't retained releases
 }
 
-pub type LogError = empty | live_release_missing(Text) | names_ignored(Text)
+pub type LogError =
+  | empty
+  | live_release_missing(Text)
+  | names_ignored(Text)
+  | slash_in_name(Text)
+  | comment_is_name(Text)
 
 // Returns the release that each entry of the log names, oldest first.
 pub fn logged_names(log: [u8]) -> List<Text> {
   system.decode_file_name(log)
     .lines()
     .map(line => Text(line.trim()))
-    .filter(name => not name.is_empty() and not name.starts_with("#"))
+    .filter(name => not name.is_empty() and not is_comment(name))
 }
+
+// Returns the log's comments, each with and without the spaces around it.
+pub fn comments(log: [u8]) -> Set<Text> {
+  text = system.decode_file_name(log)
+  lines = text.lines().filter(line => is_comment(line))
+  Set.of(lines.map(line => Text(line)) + lines.map(line => Text(line.trim())))
+}
+
+fn is_comment(line: Str) -> Bool { line.trim_start().starts_with("#") }
 
 // Old releases are routinely deleted, but if the live one isn't there, this is the wrong log or the
 // wrong folder.
 pub fn History.of(names: [Text], releases: [Text]) -> History {
+  // A path would pass for a release that was deleted.
+  if names.first_where(each => each.has('/')) is some(path) { fail LogError.slash_in_name(path) }
+
   live = names.last() else fail LogError.empty
   if not releases.has(live) { fail LogError.live_release_missing(live) }
 

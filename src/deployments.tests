@@ -20,8 +20,13 @@ test "a deleted release keeps its place in the order" {
 
 expect parse("# nothing yet\n", releases) fails LogError.empty
 expect parse("a\nd\n", releases) fails LogError.live_release_missing("d")
+expect comments("a\n # b \r\nc#\n") == Set.of<Text>([" # b ", "# b"])
 
 test "any bytes are read or refused" (log: List<u8>) {
-  history = parse(concat([log, "\nc"]), releases)
-  expect history.live() == 2
+  whole = concat([log, "\nc"])
+  if logged_names(log).any(name => name.has('/')) {
+    expect parse(whole, releases) fails LogError.slash_in_name(_)
+  } else {
+    expect parse(whole, releases).live() == 2
+  }
 }

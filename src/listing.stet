@@ -99,6 +99,14 @@ pub fn Top.release_names(self) -> List<Text> {
   })
 }
 
+// Returns those of `names` that a folder or a link directly in the top has, spelled exactly so.
+pub fn Top.folders_and_links(self, names: Set<Text>) -> List<Text> {
+  @folder.list_names().filter(
+    name => names.has(name)
+      and file_details.metadata_in(@folder, name)?.kind is some(:folder | :link)
+  )
+}
+
 fn Top.resolve(self, path: Str) -> Text { links.resolve(@path, @folder, @logged, path) }
 
 // `resolve` reports some disk errors as a missing target, so this asks the kernel directly. A link

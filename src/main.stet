@@ -166,6 +166,12 @@ fn main() -> u8 {
       )
       deployments.LogError(:names_ignored(name)) =>
         complain(:failed, "the log names {name}, so --ignore can't leave it out")
+      deployments.LogError(:slash_in_name(line)) =>
+        complain(:failed, "the log has the line {line}, but a release's name can't have a / in it")
+      deployments.LogError(:comment_is_name(line)) => complain(
+        :failed,
+        "the log's line {line} is a comment, but also a folder or link in {options.releases.text()}",
+      )
       record.Damage(damage) => {
         file = options.record else panic("only --record reads a record")
         complain(:failed, "can't use the record {file.text()}: {damage.reason()}")

@@ -6,8 +6,9 @@ import ./samples { sample }
 fn survey_of(roots: [Text]) -> Survey {
   modified = FileTime.from_seconds(1)
   changed = FileTime.from_seconds(61, 5)
+  releases = List.filled_by(roots.size, release => "r{release}")
   Survey {
-    releases: roots,
+    releases,
     roots,
     addresses: ["/x"],
     states: List.filled_by(roots.size, number => State {
@@ -18,7 +19,7 @@ fn survey_of(roots: [Text]) -> Survey {
       changed,
     }),
     files: List.filled_by(roots.size, release => sample(release, "a", 1, inode: release)),
-    history: History.of(roots, roots),
+    history: History.of(releases, releases),
     gaps: [],
   }
 }

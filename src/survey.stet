@@ -92,6 +92,10 @@ pub fn gather(
   }
 
   top = listing.Top.open(folder, logged)
+  if top.folders_and_links(deployments.comments(log)).first() is some(name) {
+    fail deployments.LogError.comment_is_name(name)
+  }
+
   releases = releases_in(top, logged, ignored)
   history = History.of(logged, releases)
   listed = listing.list(top, releases, scope)
