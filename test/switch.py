@@ -10,8 +10,12 @@ README = pathlib.Path(__file__).resolve().parent.parent / "README.md"
 ROUTINE = README.read_text(encoding="utf-8").split("```sh\n")[1].split("```")[0]
 PROGRAM = """unchanged() { "$PROGRAM" --ignore builds --ignore '*-old*' "$@"; }\n"""
 FLATTENED = 315532800
-FOLDERS = ["r0", "r1", "r2", "r2-old-look", "builds/b"]
-LINKS = {"current": "r1", "linked": "builds/b"}
+ODD = ["-n", "a\\nb", "it's $x *", "r#2"]
+UNLOGGABLE = ["#2", " r2", "r2 ", "r2\r", "r2\nr1"]
+FOLDERS = ["r0", "r1", "r2", "r2-old-look", "builds/b"] + ODD + UNLOGGABLE
+GOOD_LINKS = {"linked": "builds/b", "alias": "r0", "hop": "linked/"}
+BAD_LINKS = {"dangling": "gone", "via": "current", "loop": "loop", "page": "r2/index.html"}
+LINKS = {"current": "r1", "link-old": "r2", **GOOD_LINKS, **BAD_LINKS}
 SITES = (pathlib.Path(f"site{n}") for n in itertools.count())
 
 
@@ -24,6 +28,7 @@ def build(log):
         os.utime(page, (FLATTENED, FLATTENED))
     for link, target in LINKS.items():
         (site / "releases" / link).symlink_to(target)
+    (site / "releases/notes").touch()
     (site / "deployed.log").write_text(log)
     (site / "served.jsonl").write_text('{"entries":0}\n')
     return site
@@ -40,23 +45,32 @@ def snapshot(site):
     return listing, (site / "deployed.log").read_bytes(), (site / "served.jsonl").read_bytes()
 
 
-def expect_stop(new):
+def expect_stop(new, code):
     site = build("r0\nr1\n")
     before = snapshot(site)
-    assert deploy(site, new, oldest="r0") == 2
+    assert deploy(site, new, oldest="r0") == code
     assert snapshot(site) == before
 
 
-def expect_live(new, oldest):
-    site = build("r0\nr1\n")
-    page = (site / "releases" / new / "index.html").read_text()
+def expect_live(new, oldest, log="r0\nr1\n"):
+    site = build(log)
+    source, doomed = (site / "releases" / new / "index.html").resolve(), site / "releases" / oldest
+    page, is_needed = source.read_text(), doomed.resolve() in source.parents
     assert deploy(site, new, oldest) == 0
     served = site / "releases/current/index.html"
     assert served.read_text() == page and served.stat().st_mtime != FLATTENED
     assert (site / "deployed.log").read_text() == f"r0\nr1\n{new}\n"
+    assert os.path.lexists(doomed) == is_needed
 
 
-expect_stop("r22")
-expect_stop("r2-old-look")
-expect_live("linked", oldest="")
-expect_live("r1", oldest="r1")
+for name in ["r22", "R2", "", ".", "..", "r2/", "./r2", "builds/b", "notes", "current"]:
+    expect_stop(name, 2)
+for name in ["r2-old-look", "link-old", "builds"] + UNLOGGABLE:
+    expect_stop(name, 2)
+for name in BAD_LINKS:
+    expect_stop(name, 3)
+
+for name in ["r0", "r1", "r2", *ODD, *GOOD_LINKS]:
+    expect_live(name, "", log="r0\nr1")
+    for other in ["", "r0", "r1", "linked", "builds", name, f"{name}/", f"./{name}"]:
+        expect_live(name, other)
