@@ -23,8 +23,8 @@ None.
 - The program never sets a time. It prints a shell script that does.
 - Nothing is promised at an address below a `--skip` or outside `--root`. A changed time reaches every link to its file, so it can cause a collision there.
 - A time in the future is kept like any other, and given to the version's other copies.
-- Every folder directly in RELEASES is a release unless an `--ignore` NAME matches it, and is compared even if it was never deployed. A link there, such as `current`, is a release only if the log names it, and ignoring it doesn't excuse the links that go through it.
-- A link that the log names is taken for a release that has always led where it does today, so links through it are followed.
+- Every folder directly in RELEASES is a release unless an `--ignore` NAME matches it, and is compared even if it was never deployed. A link there, such as `current`, is a release only if the log or `--new` names it, and ignoring it doesn't excuse the links that go through it.
+- A link that the log or `--new` names counts as logged. It's taken for a release that has always led where it does today, so links through it are followed.
 - An `--ignore` NAME that's in the log is refused, even if it matches no folder. So is one whose stars match a retained release that the log names, be it a folder or a link, since leaving that out would break rule 10. A star that matches only a logged name whose release is gone isn't refused.
 - A star in an `--ignore` NAME can't be escaped, so the NAME for a folder that's called `a*` also matches `ab`.
 - An address is a regular file's path below the release's root. Pipes, sockets, devices and dangling links have none.
@@ -33,6 +33,8 @@ None.
 - A name that's listed but has gone when it's looked up makes the survey incomplete. That includes any name directly in RELEASES, since it may have been a release. So does a release or a surveyed file that comes, goes or changes between the survey's two walks, so an address that's always being rewritten needs `--skip`.
 - The log's blank lines, lines that start with `#`, and spaces around a name are ignored. A name that isn't retained is listed, and its deployment is left out of the replay. If the log is empty or its last name isn't retained, the program refuses to run.
 - A comment is refused if it's the name of a folder or link with or without the spaces around it, even of an ignored folder or a dangling link.
+- The log can't hold a name that's empty, starts with `#`, has a `/` or a newline in it, or has spaces around it. `--new` doesn't excuse an empty log, or one whose last name isn't retained.
+- If `--root`, `--forget`, `--now` or `--format` is given twice, the last one counts.
 - A deployment is a rollback if its release first went live before the one that it replaces. Any other return is a redeploy.
 - A browser holds one version of an address, and keeps it while the address is gone. So going back to an older version is a needed download, unless the reader never got the newer one.
 - Waste is counted for one reader who asks for every address: one who visits after every deployment, and one who skips whichever deployments waste the most. Its bytes are the files' sizes on disk, without compression or headers.

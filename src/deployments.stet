@@ -29,6 +29,11 @@ pub fn logged_names(log: [u8]) -> List<Text> {
     .filter(name => not name.is_empty() and not is_comment(name))
 }
 
+// Whether a line with just this name would be accepted, and read back as it.
+pub fn can_log(name: Str) -> Bool {
+  not name.has('/') and logged_names(system.raw_name_bytes(name)) == [Text(name)]
+}
+
 // Returns the log's comments, each with and without the spaces around it.
 pub fn comments(log: [u8]) -> Set<Text> {
   text = system.decode_file_name(log)

@@ -82,7 +82,7 @@ fn Listing.states(self) -> Map<Text, State> {
   )
 }
 
-// The folder that holds the releases, and the names that the log has for them.
+// The folder that holds the releases, and the names that the log has for them, or is about to have.
 pub type Top { path: Path, pub readonly folder: io.Folder, logged: Set<Text> }
 
 pub fn Top.open(path: Path, logged: [Text] = []) -> Top {

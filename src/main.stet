@@ -33,6 +33,7 @@ claim before script.write(_, _) {
 data Options {
   releases: cli.File,  // the folder that has a folder for each release
   log: cli.FileOrDash,  // the deployments, oldest first, with a release's name on each line
+  new: Text?,  // the release that's about to go live, which is surveyed even if it's a link
   root: Text?,  // the folder inside each release that the server serves, such as public
   skip: List<Text>,  // leave out an address and all that's below it, such as /uploads
   ignore: List<Text>,  // folders in RELEASES that aren't releases, such as shared or 'tmp.*'
@@ -52,6 +53,7 @@ data Options {
 Options is cli.Cli {
   releases as "RELEASES",
   log as "LOG",
+  new as "--new NAME",
   root as "--root FOLDER",
   skip as "--skip ADDRESS",
   ignore as "--ignore NAME",
@@ -103,6 +105,11 @@ fn run(options: Options) -> Status {
     last analysis.analyze(seen, _, _) returned found and changes == found.changes and given == seen
   }
 
+  // No verdict is given on a survey that left out the new release.
+  claim if succeeds and options.new is some(name) {
+    last survey.gather returned seen and seen.releases.has(name)
+  }
+
   // The survey is given all of the old record, and a new one loses nothing of either.
   claim before survey.gather(remembered: given) {
     last read_record returned entries and given == entries
@@ -119,8 +126,15 @@ fn run(options: Options) -> Status {
   remembered = read_record(options)
   scope = Scope { root: options.root, skipped: options.skip }
   is_for_record = options.format == :record
-  surveyed =
-    survey.gather(options.releases.path(), log, scope, options.ignore, remembered, is_for_record)
+  surveyed = survey.gather(
+    options.releases.path(),
+    log,
+    scope,
+    options.ignore,
+    remembered,
+    is_for_record,
+    options.new,
+  )
 
   // A file that wasn't seen would be missing from a record, and may collide with a script's time.
   if options.format is :script | :record and surveyed.gaps.first() is some(gap) { fail gap }
@@ -154,7 +168,9 @@ fn is_repeated(option: Str) -> Bool {
 
 fn main() -> u8 {
   options = cli.read<Options>("unchanged") catch e { return cli.report(e) }
-  if is_repeated("--record") { return complain(:failed, "--record can be given only once") }
+  for option in ["--record", "--new"] {
+    if is_repeated(option) { return complain(:failed, "{option} can be given only once") }
+  }
 
   status = run(options) catch e {
     return match e {
@@ -172,6 +188,14 @@ fn main() -> u8 {
         :failed,
         "the log's line {line} is a comment, but also a folder or link in {options.releases.text()}",
       )
+      survey.NewError(:missing(name)) => complain(
+        :failed,
+        "--new names '{name}', which isn't a folder or link in {options.releases.text()}",
+      )
+      survey.NewError(:ignored(name)) =>
+        complain(:failed, "--new names '{name}', so --ignore can't leave it out")
+      survey.NewError(:unloggable(name)) =>
+        complain(:failed, "--new names '{name}', which the log couldn't hold")
       record.Damage(damage) => {
         file = options.record else panic("only --record reads a record")
         complain(:failed, "can't use the record {file.text()}: {damage.reason()}")

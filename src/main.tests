@@ -806,3 +806,49 @@ test "any other comment means nothing" (remark: Text) with scenarios {
     expect plain.exit_code == 0 and survey_with("", "r1\n{comments}") == plain
   })
 }
+
+test "--new is refused if it's missing, ignored, no name for the log, or repeated" with scenarios {
+  (second, options, culprit) = each(
+    ("r2", "--new r22", "'r22', which isn't a folder or link"),
+    ("r2-old-look", "--new r2-old-look --ignore '*-old*'", "'r2-old-look', so --ignore"),
+    ("#2", "--new '#2'", "'#2', which the log couldn't hold"),
+    ("r2", "--new r22 --new=r2", "--new can be given only once"),
+  )
+  with_tool(() => {
+    build_two_releases(second)
+    expect is_refusal(survey_with("{options} --format {each(Format.all).name}", "r1\n"), culprit)
+  })
+}
+
+test "--new adds nothing to a record" with scenarios {
+  with_tool(() => {
+    build_two_releases()
+    build("r2/results.html", "Too close to call\n", 1)
+    expect survey_with("--new r2 --skip /index.html --format record", "r1\n")
+      == CommandResult { exit_code: 0, stdout: record_of([]) }
+  })
+}
+
+test "--new may name a logged release, and adds nothing to the replay" with scenarios {
+  log = "# moved on 2026/11/01\nold-1\nr1\n#2\n# r2\nr2\n"
+  stdout = clean_report
+    .replace("is r2.\n", "is r2.\nDeployed, but not retained: old-1\n")
+    .replace("2  r2", "3  r2")
+    .replace("1  r1", "2  r1")
+  with_tool(() => {
+    build_two_releases()
+    expect survey_with("--new r1 --ignore 'old-*'", log) == CommandResult { exit_code: 0, stdout }
+  })
+}
+
+test "a new release that's a link is followed, and takes the times that readers hold"
+    with scenarios {
+  with_tool(() => {
+    build("r1/x", "same", 5)
+    build("builds/b/x", "same", 9)
+    file_details.make_symlink("builds/b", "site/next")
+    file_details.make_symlink("../../next/x", "site/builds/b/y")
+    result = survey_with("--new next --ignore builds --format script", "r1\n")
+    expect result.exit_code == 1 and result.stdout.ends_with("\nset_time @5 \\\n  ./next/y\n")
+  })
+}

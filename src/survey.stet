@@ -35,6 +35,9 @@ pub fn Survey.entries(self, now: Time) -> List<Entry> {
   })
 }
 
+// Why the release that --new names can't go live.
+pub type NewError = missing(Text) | ignored(Text) | unloggable(Text)
+
 pub fn gather(
   folder: Path,
   log: [u8],
@@ -42,6 +45,7 @@ pub fn gather(
   ignored: [Text] = [],
   remembered: [Entry] = [],
   is_for_record: Bool = false,
+  new: Text? = none,
 ) -> Survey {
   // No file and no gap is lost on the way.
   claim if succeeds {
@@ -86,17 +90,27 @@ pub fn gather(
     last deployments.logged_names returned all_names and names == all_names and patterns == ignored
   }
 
+  // The new release is one of those that are surveyed.
+  claim if succeeds and new is some(name) { result.releases.has(name) }
+
+  if new is some(name) {
+    if not deployments.can_log(name) { fail NewError.unloggable(name) }
+    if is_ignored(name, ignored) { fail NewError.ignored(name) }
+  }
+
   logged = deployments.logged_names(log)
   if logged.first_where(each => ignored.has(each)) is some(name) {
     fail deployments.LogError.names_ignored(name)
   }
 
-  top = listing.Top.open(folder, logged)
+  top = listing.Top.open(folder, if new is some(name) { logged + [name] } else { logged })
   if top.folders_and_links(deployments.comments(log)).first() is some(name) {
     fail deployments.LogError.comment_is_name(name)
   }
 
   releases = releases_in(top, logged, ignored)
+  if new is some(name) and not releases.has(name) { fail NewError.missing(name) }
+
   history = History.of(logged, releases)
   listed = listing.list(top, releases, scope)
   deployed = Set.of(history.deployments.map(deployment => deployment.release))

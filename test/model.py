@@ -33,9 +33,10 @@ class Site:
     record: list = None
     forget: int = None
     patterns: list = None  # what --ignore is given, if not the ignored folders' own names
+    new: str = None
 
     def releases(self):
-        return RELEASES + ["current"] * ("current" in self.log)
+        return RELEASES + ["current"] * ("current" in self.log + [self.new])
 
     def remembered(self):
         return [e for e in self.record or [] if self.forget is None or not e.seen < self.forget]
@@ -141,7 +142,8 @@ def add_stars(site, rng):
 
 
 def hides_a_release(site):
-    return any(matches(each, name) for each in site.patterns for name in site.log if name != "gone")
+    names = [name for name in site.log + [site.new] if name not in ["gone", None]]
+    return any(matches(each, name) for each in site.patterns for name in names)
 
 
 def serve(site):
@@ -202,6 +204,8 @@ def show(seconds):
 
 def run(site, form):
     command = [os.environ["PROGRAM"], site.folder, "-", "--now", show(NOW), "--format", form]
+    if site.new:
+        command += ["--new", site.new]
     if site.root:
         command += ["--root", site.root]
     for address in site.skipped:
@@ -345,8 +349,8 @@ def check_choice(site, group, before, after):
     assert chosen in safe if chosen in own else chosen == safe[0]
 
 
-refusals = 0
-for seed in range(1900):
+refusals = collections.Counter()
+for seed in range(2100):
     print("seed", seed)
     rng = random.Random(seed)
     ignored = ["shared", "r"] if 1000 <= seed < 1400 else []
@@ -354,6 +358,8 @@ for seed in range(1900):
         ignored = ["shared", "tmp.x7Qa", rng.choice([".r1", "r?", "[r]1", "r\\1", "R1", "r1-old"])]
     site = plan(f"site{seed}", rng, ignored)
     build(site, rng)
+    if seed >= 1900:
+        site.new = rng.choice(RELEASES + ["current"] * 4)
     if seed >= 1200:
         add_record(site, rng)
     if seed >= 1600:
@@ -361,7 +367,7 @@ for seed in range(1900):
         if hides_a_release(site):
             result = run(site, rng.choice(["report", "json", "script", "record"]))
             assert (result.returncode, result.stdout) == (2, b"")
-            refusals += 1
+            refusals[bool(site.new)] += 1
             continue
 
     before = serve(site)
@@ -385,4 +391,4 @@ for seed in range(1900):
         check_choice(site, group, before, after)
     assert run(site, "report").returncode == 0
 
-assert 30 <= refusals <= 150, refusals
+assert all(30 <= refusals[has_new] <= 150 for has_new in [False, True]), refusals
