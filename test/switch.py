@@ -13,7 +13,7 @@ FLATTENED = 315532800
 ODD = ["-n", "a\\nb", "it's $x *", "r#2"]
 UNLOGGABLE = ["#2", " r2", "r2 ", "r2\r", "r2\nr1"]
 FOLDERS = ["r0", "r1", "r2", "r2-old-look", "builds/b"] + ODD + UNLOGGABLE
-GOOD_LINKS = {"linked": "builds/b", "alias": "r0", "hop": "linked/"}
+GOOD_LINKS = {"linked": "builds/b", "alias": "r0", "early": "builds/b", "hop": "early/"}
 BAD_LINKS = {"dangling": "gone", "via": "current", "loop": "loop", "page": "r2/index.html"}
 LINKS = {"current": "r1", "link-old": "r2", **GOOD_LINKS, **BAD_LINKS}
 SITES = (pathlib.Path(f"site{n}") for n in itertools.count())
@@ -46,20 +46,20 @@ def snapshot(site):
 
 
 def expect_stop(new, code):
-    site = build("r0\nr1\n")
+    site = build("early\nr0\nr1\n")
     before = snapshot(site)
     assert deploy(site, new, oldest="r0") == code
     assert snapshot(site) == before
 
 
-def expect_live(new, oldest, log="r0\nr1\n"):
+def expect_live(new, oldest, log="early\nr0\nr1\n"):
     site = build(log)
     source, doomed = (site / "releases" / new / "index.html").resolve(), site / "releases" / oldest
     page, is_needed = source.read_text(), doomed.resolve() in source.parents
     assert deploy(site, new, oldest) == 0
     served = site / "releases/current/index.html"
     assert served.read_text() == page and served.stat().st_mtime != FLATTENED
-    assert (site / "deployed.log").read_text() == f"r0\nr1\n{new}\n"
+    assert (site / "deployed.log").read_text() == f"early\nr0\nr1\n{new}\n"
     assert os.path.lexists(doomed) == is_needed
 
 
@@ -71,6 +71,6 @@ for name in BAD_LINKS:
     expect_stop(name, 3)
 
 for name in ["r0", "r1", "r2", *ODD, *GOOD_LINKS]:
-    expect_live(name, "", log="r0\nr1")
-    for other in ["", "r0", "r1", "linked", "builds", name, f"{name}/", f"./{name}"]:
+    expect_live(name, "", log="early\nr0\nr1")
+    for other in ["", "r0", "r1", "early", "builds", name, f"{name}/", f"./{name}"]:
         expect_live(name, other)
