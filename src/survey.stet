@@ -57,6 +57,13 @@ pub fn gather(
         or walked.gaps.size + identified.gaps.size == 0)
   }
 
+  // No gap is listed twice.
+  claim if succeeds {
+    every i in 0..result.gaps.size {
+      every j in 0..i { result.gaps[i] != result.gaps[j] }
+    }
+  }
+
   claim before contents.identify(listed: walked) {
     last listing.list returned first and first == walked
   }

@@ -4,6 +4,7 @@ import itertools
 import json
 import os
 import pathlib
+import random
 import subprocess
 
 FLATTENED = 315532800
@@ -39,4 +40,45 @@ def check_editions(count):
     assert sorted(gap["path"] for gap in json.loads(result.stdout)["gaps"]) == sorted(links)
 
 
+def check_tangle(rng):
+    """The gaps have to be just the links that loop, once each, and all else has to be surveyed."""
+    log, count = ["f0", "f1"], rng.choice([3, 6, 12, 20])
+    folders = log + [f"ignored{n}" for n in range(2, count)]
+    site, links = build(folders), {folder: {} for folder in folders}
+    for number in range(rng.choice([count // 2, count, 2 * count, count * count])):
+        folder, target = rng.choices(folders, k=2)
+        name = rng.choice(["", "sub/"]) + str(number)
+        (site / folder / "sub").mkdir(exist_ok=True)
+        (site / folder / name).symlink_to("../" * (name.count("/") + 1) + target)
+        links[folder][name] = target
+
+    def reached(starts):
+        found = set(starts).union(*(links[folder].values() for folder in starts))
+        return found if found == set(starts) else reached(found)
+
+    def addresses(folder):
+        yield "/index.html"
+        for name, target in links[folder].items():
+            if f"{folder}/{name}" not in looping:
+                yield from (f"/{name}{address}" for address in addresses(target))
+
+    looping = [
+        f"{folder}/{name}"
+        for folder in reached(log)
+        for name, target in links[folder].items()
+        if folder in reached([target])
+    ]
+
+    # With their time retired, the changes list every file.
+    result = run(site, log, "json", "--ignore=ignored*", f"--retire=@{FLATTENED}")
+    report = json.loads(result.stdout)
+    assert result.returncode == (3 if looping else 1)
+    assert sorted(gap["path"] for gap in report["gaps"]) == sorted(looping)
+    assert {(change["release"], change["address"]) for change in report["changes"]} == {
+        (release, address) for release in log for address in addresses(release)
+    }
+
+
+for seed in range(300):
+    check_tangle(random.Random(seed))
 check_editions(20)
