@@ -31,6 +31,7 @@ None.
 - An address is a regular file's path below the release's root. Pipes, sockets, devices and dangling links have none.
 - A link, a `--root` folder or a logged release whose way meets an unlogged link directly in RELEASES is a gap, which names the first such link. If `current` itself isn't there, a link through it just dangles.
 - Other links are followed to where they lead today. One that leaves RELEASES, loops or leads to a folder above itself makes the survey incomplete, and so does a release that lacks the `--root` folder. A `--root` that has `..` in it is refused.
+- A link to a folder loops if it can be reached again from there, unless `--skip` cuts every way around. Each link of a loop is a gap, and isn't followed. No gap is listed twice, however many addresses lead to it.
 - A name that's listed but has gone when it's looked up makes the survey incomplete. That includes any name directly in RELEASES, since it may have been a release. So does a release or a surveyed file that comes, goes or changes between the survey's two walks, so an address that's always being rewritten needs `--skip`.
 - The log's blank lines, lines that start with `#`, and spaces around a name are ignored. A name that isn't retained is listed, and its deployment is left out of the replay. If the log is empty or its last name isn't retained, the program refuses to run.
 - A comment is refused if it's the name of a folder or link with or without the spaces around it, even of an ignored folder or a dangling link.

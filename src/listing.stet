@@ -4,6 +4,7 @@ import io
 import system { FileTime }
 import unix { Metadata }
 import ./links { Unlogged }
+import ./loops { Exit, Loops }
 
 // The parts of a file's metadata that a write moves. Build tools can put `modified` back, but only
 // the kernel sets `changed`.
@@ -40,6 +41,10 @@ pub data Scope {
 
 fn Scope.skips(self, address: Str) -> Bool {
   @skipped.any(skipped => is_within(address.trim_prefix("/"), skipped.trim_chars("/")))
+}
+
+fn Scope.skips_below(self, address: Str) -> Bool {
+  @skipped.any(skipped => is_within(skipped.trim_chars("/"), address.trim_prefix("/")))
 }
 
 pub type Listing {
@@ -117,21 +122,46 @@ fn Top.leads_nowhere(self, path: Str) -> Bool {
     and file_details.metadata_in(@folder, path)?.kind == :link
 }
 
+// Leaves out whatever can't be seen, which is a gap once the walk gets there.
+fn Top.exits_of(self, from: Str) -> List<Exit> {
+  folder = @folder.subfolder(from) catch _ { return [] }
+
+  // Unlike `list_names`, this gives each name's kind, which saves looking up every file.
+  :ok(entries) = FileInfo.read_folder(folder.handle) else return []
+  entries.filter_map(entry => {
+    if entry.kind == :file { return none }
+    @exit_at(from, "{from}/{entry.text()}") catch _ { none }
+  })
+}
+
+fn Top.exit_at(self, from: Str, path: Str) -> Exit? {
+  to = @resolve(path)
+  if file_details.metadata_in(@folder, to)?.kind != :folder { return none }
+  if to == path { return Exit { from, to } }
+
+  // The walk never follows a link to a folder above it, so that leads nowhere new.
+  Exit { from, to: if is_within(from, to) { from } else { to }, link: path }
+}
+
 // Where the walk is: the address that's served, the path below the top that it's served from, and
 // the folders that the walk went through to get there.
 type Place { release: Size, address: Text, path: Text, above: Frozen<List<Text>> }
 
 pub fn list(top: Top, releases: [Text], scope: Scope = Scope {}) -> Listing {
   roots = releases.map(name => if scope.root is some(root) { "{name}/{root}" } else { name })
-  var listing = Listing { scope, roots }
+  var listing = Listing { scope, roots }, known = Loops()
   for release, path in roots {
-    listing.add_release(top, release, path) catch e { listing.add_gap(path, "{e.reason}") }
+    listing.add_release(top, edit known, release, path) catch e {
+      listing.add_gap(path, "{e.reason}")
+    }
   }
 
+  // The walk stops at a loop's first link, and may not have met the others.
+  for link in known.links.keys().sorted() { listing.add_gap(link, endless) }
   listing
 }
 
-fn Listing.add_release(edit self, top: Top, release: Size, path: Str) {
+fn Listing.add_release(edit self, top: Top, edit known: Loops, release: Size, path: Str) {
   resolved = top.resolve(path) catch e {
     match e {
       Unlogged(link) => return @add_gap(path, link.reason())
@@ -140,35 +170,35 @@ fn Listing.add_release(edit self, top: Top, release: Size, path: Str) {
     }
   }
 
-  @add_folder(top, Place { release, address: "", path: resolved, above: Frozen.of([]) })
+  @add_folder(top, edit known, Place { release, address: "", path: resolved, above: Frozen.of([]) })
 }
 
-fn Listing.add_folder(edit self, top: Top, place: Place) {
+fn Listing.add_folder(edit self, top: Top, edit known: Loops, place: Place) {
   folder = top.folder.subfolder(place.path)
   above = Frozen.of(place.above[..] + [place.path])
   for name in folder.list_names() {
     path = if place.path.is_empty() { name } else { "{place.path}/{name}" }
     child = Place { release: place.release, address: "{place.address}/{name}", path, above }
     if @scope.skips(child.address) { continue }
-    @add_entry(top, child, file_details.metadata_in(folder, name)) catch e {
+    @add_entry(top, edit known, child, file_details.metadata_in(folder, name)) catch e {
       @add_gap(path, "{e.reason}")
     }
   }
 }
 
-fn Listing.add_entry(edit self, top: Top, place: Place, found: Metadata?) {
+fn Listing.add_entry(edit self, top: Top, edit known: Loops, place: Place, found: Metadata?) {
   metadata = found else return @add_gap(place.path, changed_meanwhile)
   match metadata.kind {
     :file => @add_file(place, State.of(metadata))
-    :folder => @add_folder(top, place)
-    :link => @add_link(top, place)
+    :folder => @add_folder(top, edit known, place)
+    :link => @add_link(top, edit known, place)
     :unknown => @add_gap(place.path, "the system doesn't say what kind of file it is")
     :pipe | :socket | :char_device | :block_device => {}  // A web server doesn't serve these.
   }
 }
 
 // A server follows a link, and sends the size and time of what it finds.
-fn Listing.add_link(edit self, top: Top, place: Place) {
+fn Listing.add_link(edit self, top: Top, edit known: Loops, place: Place) {
   target = top.resolve(place.path) catch e {
     match e {
       Unlogged(link) => return @add_gap(place.path, link.reason())
@@ -184,7 +214,14 @@ fn Listing.add_link(edit self, top: Top, place: Place) {
   if place.above.any(folder => is_within(folder, target)) { return @add_gap(place.path, endless) }
   found = file_details.metadata_in(top.folder, target)
   if found?.kind == :link { return @add_gap(place.path, changed_meanwhile) }
-  @add_entry(top, Place { ..place, path: target }, found)
+
+  // Going around a loop would take every way through its links. But --skip may cut one short.
+  if found?.kind == :folder and not @scope.skips_below(place.address) {
+    known.explore(target, folder => top.exits_of(folder))
+    if known.links.has(place.path) { return @add_gap(place.path, endless) }
+  }
+
+  @add_entry(top, edit known, Place { ..place, path: target }, found)
 }
 
 fn is_within(path: Str, folder: Str) -> Bool {

@@ -98,7 +98,8 @@ fn listed_with(describe: fn(Metadata) -> Metadata?) -> Listing {
   first = file_details.metadata_in(top.folder, "a/x") else panic("a/x was just made")
   var listing = list(top, ["a"])
   place = Place { release: 1, address: "/x", path: "b/x", above: Frozen.of([]) }
-  listing.add_entry(top, place, describe(first))
+  var known = Loops()
+  listing.add_entry(top, edit known, place, describe(first))
   listing
 }
 
@@ -154,4 +155,26 @@ test "what isn't surveyed may change between walks" {
   first = list(Top.open("site"), ["a"], scope)
   for path in ["site/a/public/feed", "site/a/build.log"] { Fs.files[path] = [] }
   expect first.differences(list(Top.open("site"), ["a"], scope)).is_empty()
+}
+
+fn build_editions() {
+  for path in ["site/a/en/x", "site/a/fr/x"] { Fs.files[path] = [] }
+  file_details.make_symlink("../fr", "site/a/en/fr")
+  file_details.make_symlink("../en", "site/a/fr/en")
+}
+
+test "each link of a loop is a gap, but a link into the loop is followed" {
+  build_editions()
+  file_details.make_symlink("en", "site/a/home")
+  expect listed().addresses() == ["/en/x", "/fr/x", "/home/x"]
+  expect Set.of(listed().gaps).keys()
+    == ["a/en/fr", "a/fr/en"].map(path => Gap { path, reason: endless })
+}
+
+test "a loop is no gap if every way around it is skipped" {
+  build_editions()
+  listing = list(Top.open("site"), ["a"], Scope { skipped: ["/en/fr", "fr/en/fr/"] })
+  expect listing.addresses() == ["/en/x", "/fr/en/x", "/fr/x"] and listing.gaps.is_empty()
+  expect list(Top.open("site"), ["a"], Scope { skipped: ["/en/fr", "/fr/en/x"] }).gaps
+    == [Gap { path: "a/en/fr", reason: endless }]
 }

@@ -53,8 +53,9 @@ pub fn gather(
       and result.files == identified.files
       and result.sightings == identified.sightings
       and result.to_record == identified.to_record
-      and (result.gaps == walked.gaps + identified.gaps
-        or walked.gaps.size + identified.gaps.size == 0)
+      and ((every gap: Gap {
+        result.gaps.has(gap) == (walked.gaps + identified.gaps).has(gap)
+      }) or walked.gaps.size + identified.gaps.size == 0)
   }
 
   // No gap is listed twice.
@@ -137,7 +138,7 @@ pub fn gather(
     states: listed.inodes.map(inode => inode.state),
     files: identified.files,
     history,
-    gaps,
+    gaps: Set.of(gaps).keys(),  // Links can lead to one gap by many ways.
     sightings: identified.sightings,
     to_record: identified.to_record,
   }

@@ -74,8 +74,9 @@ def expect(site):
             reason = "the path or the operation is invalid"
         else:
             reason = error and if_dangling
-        if reason:
-            gaps.append({"path": path, "reason": reason})
+        gap = {"path": path, "reason": reason}
+        if reason and gap not in gaps:
+            gaps.append(gap)
         return not error
 
     for release in LOG:
