@@ -79,6 +79,18 @@ def check_tangle(rng):
     }
 
 
+def check_chain(length):
+    log = [f"r{n}" for n in range(1, length + 1)]
+    site = build(log)
+    for earlier, release in zip(["r0"] + log, log):
+        (site / release / "previous").symlink_to(f"../{earlier}")
+    script = run(site, log, "script").stdout
+    result = subprocess.run(["sh", "-s", site], input=script, capture_output=True)
+    assert (result.returncode, result.stderr) == (0, b""), result.stderr[-200:]
+    assert run(site, log, "report").returncode == 0
+
+
+check_chain(42)
 for seed in range(300):
     check_tangle(random.Random(seed))
 check_editions(20)
