@@ -5,9 +5,13 @@ import json
 import os
 import pathlib
 import random
+import re
+import shutil
 import subprocess
 
+SHELLS = [shell for shell in ["sh", "bash"] if shutil.which(shell)]
 FLATTENED = 315532800
+WAYS = ["{up}", "{here}/{site}", "{here}/to-{site}"]  # how a link may get to the releases folder
 SITES = (pathlib.Path(f"site{n}") for n in itertools.count())
 
 
@@ -79,18 +83,65 @@ def check_tangle(rng):
     }
 
 
-def check_chain(length):
-    log = [f"r{n}" for n in range(1, length + 1)]
-    site = build(log)
-    for earlier, release in zip(["r0"] + log, log):
-        (site / release / "previous").symlink_to(f"../{earlier}")
-    script = run(site, log, "script").stdout
-    result = subprocess.run(["sh", "-s", site], input=script, capture_output=True)
+def build_chain(length, way, root="", prefix="r"):
+    """Links each folder's `previous` to the folder before it, by way of `way`."""
+    site = build(f"{prefix}{n}/{root and 'www'}" for n in range(1, length + 1))
+    os.symlink(site, f"to-{site}")
+    for n in range(1, length + 1):
+        if prefix != "r":
+            (site / f"r{n}").symlink_to(f"{prefix}{n}")
+        if root:
+            (site / f"r{n}" / root).symlink_to("www")
+        top = way.format(up="../.." if root else "..", here=os.getcwd(), site=site)
+        (site / f"r{n}" / root / "previous").symlink_to(f"{top}/r{n - 1}/{root}")
+    return pathlib.Path(f"to-{site}"), [f"r{n}" for n in range(1, length + 1)]
+
+
+def check_chain(length, way="{up}", root="", prefix="r", shell="sh"):
+    """All that Linux can open has to be surveyed. A script has to name just what has changed, and
+    otherwise to set each time."""
+    site, log = build_chain(length, way, root, prefix)
+    options = [f"--root={root}", "--ignore=build*", f"--retire=@{FLATTENED}"]
+    first = site / "r1" / root
+    (first / "odd *\n").touch()
+    os.utime(first / "odd *\n", (FLATTENED, FLATTENED))
+
+    script = run(site, log, "script", *options).stdout
+    os.utime(first / "index.html", (FLATTENED, FLATTENED + 1))
+    result = subprocess.run([shell, "-s", site], input=script, capture_output=True)
+    named = re.findall("(.*) has changed", result.stderr.decode())
+    assert result.returncode == 1
+    assert {(site / path).resolve() for path in named} == {(first / "index.html").resolve()}
+
+    os.utime(first / "index.html", (FLATTENED, FLATTENED))
+    report, script = (run(site, log, form, *options).stdout for form in ["json", "script"])
+    result = subprocess.run([shell, "-s", site], input=script, capture_output=True)
     assert (result.returncode, result.stderr) == (0, b""), result.stderr[-200:]
-    assert run(site, log, "report").returncode == 0
+    assert run(site, log, "report", *options).returncode == 0
+
+    times = {(c["release"], c["address"]): c["to"] for c in json.loads(report)["changes"]}
+    for release, depth, name in itertools.product(log, range(45), ["index.html", "odd *\n"]):
+        address = f"{'/previous' * depth}/{name}"
+        if os.path.exists(path := f"{site}/{release}/{root}{address}"):
+            assert os.stat(path).st_mtime == times[release, address]
 
 
-check_chain(42)
+def check_far_loop(target):
+    """Only r50 is surveyed, so it takes more links than Linux follows to get to this one."""
+    site, log = build_chain(50, "{up}")
+    (site / "r1/loop").symlink_to(target)
+    result = run(site, log[-1:], "json", *(f"--ignore={name}" for name in log[:-1]))
+    paths = [gap["path"] for gap in json.loads(result.stdout)["gaps"]]
+    assert result.returncode == 3 and paths.count("r1/loop") == 1
+
+
+for length in [41, 42, 150]:
+    check_chain(length)
+for kind in itertools.product(WAYS, ["", "public"], ["r", "build"]):
+    check_chain(43, *kind, shell=random.Random(str(kind)).choice(SHELLS))
+for target in ["../r50", "../r2", ".", "..", "loop"]:
+    check_far_loop(target)
+
 for seed in range(300):
     check_tangle(random.Random(seed))
 check_editions(20)
