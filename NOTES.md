@@ -17,6 +17,7 @@ None.
 11. I'm told of every surveyed file that clashes with the record, and none clashes once the proposed times are set.
 12. A new record loses nothing of the old one except what `--forget` drops, and one that's cut short never passes for a whole one.
 13. README.md's routine never puts a release live that its survey didn't compare.
+14. A script never says that a file has changed when nothing has.
 
 ## Other rules that a user would notice
 - Times are compared in whole seconds, as in `Last-Modified` and nginx's `ETag`. Identical files whose times differ within one second aren't reported, and the script can leave them so.

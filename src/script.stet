@@ -29,24 +29,45 @@ const preamble = """
 
   refuse() \{ printf '%s has changed since the survey\\n' "$1" >&2; }
 
+  # Sets `located` to a path by which Linux can open a file, or fails if there's no file. Linux
+  # gives up on a path with too many links, but realpath doesn't. The dot keeps a final newline.
+  locate() \{
+    located=$1
+    [ -e "$1" ] || \{ real=$(realpath -e -q "$1" && echo .) && located=$\{real%??}; }
+  }
+
+  # Takes a function and some paths, and calls it on their located ones. This is the slow way.
+  with_located() \{
+    action=$1
+    shift
+    for path do
+      locate "$path" || true
+      shift
+      set -- "$@" "$located"
+    done
+    "$action" "$@"
+  }
+
   # Takes the lines that the survey saw and then their paths, and names each file that differs.
   check() \{
     surveyed=$1
     shift
-    if found=$(states "$@") && [ "$found" = "$surveyed" ]; then return 0; fi
+    found=$(states "$@" 2> /dev/null) || found=$(with_located states "$@")
+    if [ "$found" = "$surveyed" ]; then return 0; fi
     echo "$found" | for wanted in $surveyed; do
-      [ -e "$1" ] && read -r state && [ "$state" = "$wanted" ] || refuse "$1"
+      locate "$1" && read -r state && [ "$state" = "$wanted" ] || refuse "$1"
       shift
     done
     return 1
   }
 
   # touch succeeds even if the disk rounds the time or can't hold it, so the time is read back.
+  store() \{ touch -c -m -d "$wanted" "$@" && stored=$(stat -L -c @%Y "$@"); }
+
   set_time() \{
     wanted=$1
     shift
-    touch -c -m -d "$wanted" "$@"
-    stored=$(stat -L -c @%Y "$@")
+    store "$@" 2> /dev/null || with_located store "$@"
     for each in $stored; do
       [ "$each" = "$wanted" ] || \{ echo "the disk stored the time $wanted as $each" >&2; exit 1; }
     done
