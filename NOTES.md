@@ -18,6 +18,7 @@ None.
 12. A new record loses nothing of the old one except what `--forget` drops, and one that's cut short never passes for a whole one.
 13. README.md's routine never puts a release live that its survey didn't compare.
 14. A script never says that a file has changed when nothing has.
+15. A complete survey misses no address that can be served, unless I left it out.
 
 ## Other rules that a user would notice
 - Times are compared in whole seconds, as in `Last-Modified` and nginx's `ETag`. Identical files whose times differ within one second aren't reported, and the script can leave them so.
@@ -33,6 +34,7 @@ None.
 - A link, a `--root` folder or a logged release whose way meets an unlogged link directly in RELEASES is a gap, which names the first such link. If `current` itself isn't there, a link through it just dangles.
 - Other links are followed to where they lead today. One that leaves RELEASES, loops or leads to a folder above itself makes the survey incomplete, and so does a release that lacks the `--root` folder. A `--root` that has `..` in it is refused.
 - A link to a folder loops if it can be reached again from there, unless `--skip` cuts every way around. Each link of a loop is a gap, and isn't followed. No gap is listed twice, however many addresses lead to it.
+- An address isn't surveyed past 40 links to folders, since Linux follows no more, but a link that loops beyond there is still a gap. Only the address's own names are counted, so a few that can't be served may be surveyed and fixed too. One link that takes more than 40 to reach its end is a gap, as a loop is.
 - A name that's listed but has gone when it's looked up makes the survey incomplete. That includes any name directly in RELEASES, since it may have been a release. So does a release or a surveyed file that comes, goes or changes between the survey's two walks, so an address that's always being rewritten needs `--skip`.
 - The log's blank lines, lines that start with `#`, and spaces around a name are ignored. A name that isn't retained is listed, and its deployment is left out of the replay. If the log is empty or its last name isn't retained, the program refuses to run.
 - A comment is refused if it's the name of a folder or link with or without the spaces around it, even of an ignored folder or a dangling link.

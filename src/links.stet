@@ -4,7 +4,7 @@ import io
 import system
 
 // Linux gives up on a path after following this many links.
-const max_links = 40
+pub const max_links = 40
 
 // A link directly in the releases folder that the log doesn't name, such as `current`. The disk
 // can't say where it once led.

@@ -3,7 +3,7 @@ import file_details
 import io
 import system { FileTime }
 import unix { Metadata }
-import ./links { Unlogged }
+import ./links { Unlogged, max_links }
 import ./loops { Exit, Loops }
 
 // The parts of a file's metadata that a write moves. Build tools can put `modified` back, but only
@@ -135,17 +135,28 @@ fn Top.exits_of(self, from: Str) -> List<Exit> {
 }
 
 fn Top.exit_at(self, from: Str, path: Str) -> Exit? {
-  to = @resolve(path)
-  if file_details.metadata_in(@folder, to)?.kind != :folder { return none }
-  if to == path { return Exit { from, to } }
+  if @is_folder(path) { return Exit { from, to: path } }
 
-  // The walk never follows a link to a folder above it, so that leads nowhere new.
-  Exit { from, to: if is_within(from, to) { from } else { to }, link: path }
+  // A link that never ends, or ends at a folder above it, is a loop by itself.
+  around = Exit { from, to: from, link: path }
+  to = @resolve(path) catch io.Error { reason: :invalid, .. } { return around }
+  if is_within(from, to) { return around }
+  if @is_folder(to) { Exit { from, to, link: path } } else { none }
+}
+
+fn Top.is_folder(self, path: Str) -> Bool {
+  file_details.metadata_in(@folder, path)?.kind == :folder
 }
 
 // Where the walk is: the address that's served, the path below the top that it's served from, and
 // the folders that the walk went through to get there.
-type Place { release: Size, address: Text, path: Text, above: Frozen<List<Text>> }
+type Place {
+  release: Size,
+  address: Text,
+  path: Text,
+  above: Frozen<List<Text>>,
+  link_count: Size = 0,  // how many of the address's names are links
+}
 
 pub fn list(top: Top, releases: [Text], scope: Scope = Scope {}) -> Listing {
   roots = releases.map(name => if scope.root is some(root) { "{name}/{root}" } else { name })
@@ -156,8 +167,10 @@ pub fn list(top: Top, releases: [Text], scope: Scope = Scope {}) -> Listing {
     }
   }
 
-  // The walk stops at a loop's first link, and may not have met the others.
-  for link in known.links.keys().sorted() { listing.add_gap(link, endless) }
+  // The walk doesn't meet the looping links that lie behind another, or behind too many links.
+  met = Set.of(listing.gaps.map(gap => gap.path))
+  for link in known.links.difference(met).keys().sorted() { listing.add_gap(link, endless) }
+
   listing
 }
 
@@ -178,7 +191,7 @@ fn Listing.add_folder(edit self, top: Top, edit known: Loops, place: Place) {
   above = Frozen.of(place.above[..] + [place.path])
   for name in folder.list_names() {
     path = if place.path.is_empty() { name } else { "{place.path}/{name}" }
-    child = Place { release: place.release, address: "{place.address}/{name}", path, above }
+    child = Place { ..place, address: "{place.address}/{name}", path, above }
     if @scope.skips(child.address) { continue }
     @add_entry(top, edit known, child, file_details.metadata_in(folder, name)) catch e {
       @add_gap(path, "{e.reason}")
@@ -219,9 +232,13 @@ fn Listing.add_link(edit self, top: Top, edit known: Loops, place: Place) {
   if found?.kind == :folder and not @scope.skips_below(place.address) {
     known.explore(target, folder => top.exits_of(folder))
     if known.links.has(place.path) { return @add_gap(place.path, endless) }
+
+    // Nothing further can be served, and any loop there is known by now.
+    if place.link_count >= max_links { return }
   }
 
-  @add_entry(top, edit known, Place { ..place, path: target }, found)
+  reached = Place { ..place, path: target, link_count: place.link_count + 1 }
+  @add_entry(top, edit known, reached, found)
 }
 
 fn is_within(path: Str, folder: Str) -> Bool {

@@ -178,3 +178,15 @@ test "a loop is no gap if every way around it is skipped" {
   expect list(Top.open("site"), ["a"], Scope { skipped: ["/en/fr", "/fr/en/x"] }).gaps
     == [Gap { path: "a/en/fr", reason: endless }]
 }
+
+test "a chain of linked folders is walked as far as Linux follows it" {
+  site = io.Folder.open_or_create("site")
+  for n in 1..=45 {
+    Fs.files["site/{n}/x"] = []
+    file_details.make_symlink_below(site, "{n}/p", "../{n - 1}")
+  }
+
+  listing = list(Top.open("site"), ["45"])
+  expect listing.addresses().reversed() == List.filled_by(41, n => "{"/p".repeat(n)}/x")
+  expect listing.gaps.is_empty()
+}
