@@ -94,7 +94,7 @@ pub fn Top.open(path: Path, logged: [Text] = []) -> Top {
   Top { path, folder: io.Folder.open_to_read(path), logged: Set.of(logged) }
 }
 
-// Every folder is a release. A link, such as `current`, is one only if the log names it.
+// Every folder is a release. A link, such as `current`, is one only if it counts as logged.
 pub fn Top.release_names(self) -> List<Text> {
   // `@folder.list()` would silently leave out a release that's renamed before it's looked up. A
   // name that may be a release is kept, so that the walk either surveys it or notes a gap.
