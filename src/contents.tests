@@ -1,14 +1,7 @@
-import system { FakeDisk, FileTime }
+import system { FakeDisk }
+import ./fake_site { set_time }
 
 with Fs, Disk, FileInfo, FileControl = FakeDisk.new()
-
-// Writes a file as a build tool would, with its time flattened.
-fn build(name: Str, text: Str) {
-  folder: Path = "site"
-  path = folder.inside(name) else panic("the test's path is below site")
-  Fs.files["site/{name}"] = copy text.bytes
-  file_details.set_times(path, FileTime.from_seconds(1, 500), FileTime.from_seconds(1))
-}
 
 fn top() -> io.Folder { io.Folder.open_to_read("site") }
 
@@ -19,7 +12,11 @@ fn listed() -> Listing {
 
 test "files are told apart by their last byte, and times are cut to seconds" {
   padding = "x".repeat(200_000)
-  for (name, last) in [("a/x", "1"), ("b/x", "2"), ("c/x", "1")] { build(name, "{padding}{last}") }
+  for (name, last) in [("a/x", "1"), ("b/x", "2"), ("c/x", "1")] {
+    Fs.files["site/{name}"] = concat([padding, last])
+    set_time(name, 1, nanos: 500)
+  }
+
   Identified { files, gaps, .. } = identify(top(), listed())
   expect files.map(file => (file.content.id, file.time)) == [(0, 1), (1, 1), (0, 1)]
   expect gaps.is_empty()
@@ -27,7 +24,7 @@ test "files are told apart by their last byte, and times are cut to seconds" {
 
 test "a file is read only if another could be mistaken for it" {
   for (name, text) in [("a/x", "1"), ("b/x", "22"), ("b/y", "3"), ("c/x", "44")] {
-    build(name, text)
+    Fs.files["site/{name}"] = copy text.bytes
   }
 
   file_details.make_hard_link("site/b/y", "site/c/y")
@@ -35,7 +32,7 @@ test "a file is read only if another could be mistaken for it" {
 }
 
 test "a file that can't be read is a gap, and is compared with nothing" {
-  for name in ["a/x", "b/x"] { build(name, "1") }
+  for name in ["a/x", "b/x"] { Fs.files["site/{name}"] = ['1'] }
   file_details.chmod("site/a/x", 0)
   Identified { files, gaps, .. } = identify(top(), listed())
   expect files.map(file => file.release) == [1]
@@ -43,16 +40,17 @@ test "a file that can't be read is a gap, and is compared with nothing" {
 }
 
 test "a rewrite after the listing is noticed, though it keeps the size and time" {
-  for name in ["a/x", "b/x"] { build(name, "1") }
+  for name in ["a/x", "b/x"] { Fs.files["site/{name}"] = ['1'] }
+  set_time("b/x", 1, nanos: 500)
   before = listed()
   Fs.time += 1_000_000_000
   io.open_to_write("site/b/x").write_at(0, "2")
-  file_details.set_times("site/b/x", FileTime.from_seconds(1, 500), FileTime.from_seconds(1))
+  set_time("b/x", 1, nanos: 500)
   expect identify(top(), before).gaps == [Gap { path: "b/x", reason: changed_meanwhile }]
 }
 
 test "a record has a file read only if an entry has its address and size" {
-  for name in ["a/x", "a/y", "a/z"] { build(name, "1") }
+  for name in ["a/x", "a/y", "a/z"] { Fs.files["site/{name}"] = ['1'] }
   remembered = [("/x", 2), ("/y", 1), ("/gone", 1)].map(((address, size)) => Entry {
     address,
     size,

@@ -1,4 +1,5 @@
-// The ticket's words, with every run of characters tried for each star.
+// A slow model, in which a star stands for any run of characters, even none, and every other
+// character for itself. It tries every run for each star.
 fn matches_slowly(pattern: [Char], name: [Char]) -> Bool {
   first = pattern.first() else return name.is_empty()
   if first != '*' {

@@ -2,21 +2,10 @@
 import codec
 import file_details
 import sha256
-import system { FileTime }
 import server/scenarios { CommandResult, run_command, write_file }
+import ./fake_site { build, in_site }
 
 fn with_tool(scene: fn()) { scenarios.run(main, autostart: false, scene) }
-
-fn path_of(name: Str) -> Path {
-  site: Path = "site"
-  site.inside(name) else panic("the test's path is below site")
-}
-
-fn build(name: Str, text: Str, seconds: Int) {
-  write_file("site/{name}", text)
-  time = FileTime.from_seconds(seconds)
-  file_details.set_times(path_of(name), time, time)
-}
 
 fn survey_with(options: Str, log: Str) -> CommandResult {
   run_command("site - --now 2027-01-01T00:00:00Z {options}", input: log)
@@ -783,9 +772,9 @@ test "however a line gives a release's name or path, it's recorded or the line i
     build("r1/x", "1", 1)
     build("builds/x", "2", 1)
     if each(false, true) {
-      file_details.make_symlink("builds", path_of(name))
+      file_details.make_symlink("builds", in_site(name))
     } else {
-      io.rename("site/builds", path_of(name))
+      io.rename("site/builds", in_site(name))
     }
 
     result = survey_with("--format record", "{before}{line}{after}")

@@ -1,6 +1,7 @@
 import file_details
 import io
 import system { FakeDisk }
+import ./fake_site { in_site }
 
 with Fs, Disk, FileInfo, FileControl = FakeDisk.new()
 
@@ -113,11 +114,6 @@ test "a file that moves into a folder that has been walked isn't lost" {
   var meddler = Meddler { from: "site/a/e/y", to: "site/a/d/y", lookups_left: each(0..20) }
   surveyed = with FileInfo = edit meddler { gather("site", "a", Scope {}) }
   expect surveyed.files.size == 2 or not surveyed.gaps.is_empty()
-}
-
-fn in_site(name: Str) -> Path {
-  site: Path = "site"
-  site.inside(name) else panic("the test's path is below site")
 }
 
 test "whatever moves anywhere at any point, a complete survey is of the site before or after" {

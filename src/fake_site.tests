@@ -1,0 +1,20 @@
+// Builds a releases folder, called site, on a test's fake disk.
+import file_details
+import system { FileTime }
+import server/scenarios { write_file }
+
+pub fn in_site(name: Str) -> Path {
+  site: Path = "site"
+  site.inside(name) else panic("the test's path is below site")
+}
+
+pub fn set_time(name: Str, seconds: Int, nanos: Int = 0) {
+  time = FileTime.from_seconds(seconds, nanos)
+  file_details.set_times(in_site(name), time, time)
+}
+
+// This is for tests that run main. `write_file` lets a thorough run damage the file.
+pub fn build(name: Str, text: Str, seconds: Int) {
+  write_file("site/{name}", text)
+  set_time(name, seconds)
+}
