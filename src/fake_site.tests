@@ -18,3 +18,11 @@ pub fn build(name: Str, text: Str, seconds: Int) {
   write_file("site/{name}", text)
   set_time(name, seconds)
 }
+
+// Builds two releases with nothing wrong, each with one page in the folder `root`, and then any
+// files that lie beside them.
+pub fn build_polls(root: Str = "", second: Str = "r2", beside: [Text] = []) {
+  build("r1/{root}index.html", "Polls close at 8\n", 1)
+  build("{second}/{root}index.html", "Polls close at 10\n", 1)
+  for name in beside { build(name, "Polls\n", 1) }
+}

@@ -1,9 +1,10 @@
 // These tests run the real main on a simulated machine.
-import codec
 import file_details
-import sha256
 import server/scenarios { CommandResult, run_command, write_file }
-import ./fake_site { build, in_site }
+import ./end_to_end/outputs {
+  clean_json, clean_report, day, entry_line, long_ago, new_year, november_3, record_of, step,
+}
+import ./fake_site { build, build_polls, in_site }
 
 fn with_tool(scene: fn()) { scenarios.run(main, autostart: false, scene) }
 
@@ -26,6 +27,33 @@ fn build_news_site() {
 }
 
 const news_log = "r0\nr1\nr2\nr3\nr2\n"
+
+const failed_builds: List<Text> = ["tmp.x7Qa/build.log", "tmp.B2/public/index.html"]
+
+fn is_refusal(result: CommandResult, culprit: Str) -> Bool {
+  result.exit_code == 2 and result.stdout == "" and result.stderr.contains(culprit)
+}
+
+// Surveys a site whose build gives every file this time, and passes on the report's advice.
+fn expect_advice_to_retire(seconds: Int) {
+  build("a/x", "1", seconds)
+  build("b/x", "2", seconds)
+  build("b/y", "3", seconds)
+  first = survey_with("", "a\nb").stdout
+  expect first.contains("2 files to change")
+
+  advice = first.lines().last() else panic("the report has lines")
+  second = survey_with(advice, "a\nb")
+  expect second.stderr == "" and second.stdout.contains("3 files to change")
+}
+
+fn expect_ignored(patterns: [Text], left_out: [Text], kept: [Text]) {
+  options = patterns.map(pattern => "--ignore '{pattern}' ").join("") + "--format json"
+  releases = ["r1"] + kept
+  for at, folder in releases + left_out { build("{folder}/index.html", "x".repeat(at), 1) }
+  expect survey_with(options, "r1\n")
+    == CommandResult { exit_code: 0, stdout: clean_json(releases, [step("r1")]) }
+}
 
 test "the report on a site with every kind of finding" with scenarios {
   expected = """
@@ -135,19 +163,6 @@ test "the report suggests retiring the time that has the most collisions" with s
   })
 }
 
-// Surveys a site whose build gives every file this time, and passes on the report's advice.
-fn expect_advice_to_retire(seconds: Int) {
-  build("a/x", "1", seconds)
-  build("b/x", "2", seconds)
-  build("b/y", "3", seconds)
-  first = survey_with("", "a\nb").stdout
-  expect first.contains("2 files to change")
-
-  advice = first.lines().last() else panic("the report has lines")
-  second = survey_with(advice, "a\nb")
-  expect second.stderr == "" and second.stdout.contains("3 files to change")
-}
-
 test "a time in milliseconds that was taken for seconds can be retired" with scenarios {
   with_tool(() => expect_advice_to_retire(1_798_761_600_000))
 }
@@ -207,33 +222,10 @@ test "a link through current makes the survey incomplete, unless it's skipped" w
   })
 }
 
-fn build_site_with_shared() {
-  build("r1/public/index.html", "Polls close at 8\n", 1)
-  build("r2/public/index.html", "Polls close at 10\n", 1)
-  build("shared/app.log", "started\n", 1)
-}
-
-const clean_report = """
-  Surveyed 2 files at 1 address in 2 releases. The live one is r2.
-
-  Changed but looks unchanged: 0 collisions
-
-  Unchanged but looks changed: 0 addresses
-
-  Replay, for a reader who fetches every address after every deployment
-    #  release    downloads  needless  wasted bytes  stale
-    1  r1                 1         0             0      0
-    2  r2                 1         0             0      0
-    Wasted: 0 bytes. With the unluckiest skips at each address: 0 bytes.
-
-  Proposed times: 0 files to change
-
-  """
-
 test "an ignored folder isn't a release, so it needs no --root folder" with scenarios {
   options = "--root public --ignore shared"
   with_tool(() => {
-    build_site_with_shared()
+    build_polls("public/", beside: ["shared/app.log"])
     expect survey_with(options, "r1\nr2\n") == CommandResult { exit_code: 0, stdout: clean_report }
     script = survey_with("{options} --format script", "r1\nr2\n")
     expect script.exit_code == 0 and script.stdout.starts_with("#!/bin/sh")
@@ -242,25 +234,14 @@ test "an ignored folder isn't a release, so it needs no --root folder" with scen
 
 test "--ignore takes whole names, any number of times, whether or not they're there"
     with scenarios {
-  findings = `"collisions":[],"churn":[],"replay":[`
-  counts = `"downloads":1,"needless":0,"wasted_bytes":0,"stale":0}`
-  steps = `{"number":1,"release":"r1","kind":"new",`
-    + counts
-    + `,{"number":2,"release":"r2","kind":"new",`
-    + counts
-  ending = `],"wasted_bytes":0,"most_wasted_bytes":0,"changes":[]}` + "\n"
-  with_gap = `{"releases":["r1","r2","shared-cache"],"live":"r2","not_retained":[],`
-    + `"gaps":[{"path":"shared-cache/public","reason":"no such file or folder"}],`
-    + "{findings}{steps}{ending}"
-  rollback = `{"number":3,"release":"r1","kind":"rollback",` + counts
-  complete = `{"releases":["r1","r2"],"live":"r1","not_retained":[],"gaps":[],`
-    + "{findings}{steps},{rollback}{ending}"
-
+  with_gap = clean_json(["r1", "r2", "shared-cache"], [step("r1"), step("r2")], missing: [
+    "shared-cache/public",
+  ])
+  complete = clean_json(["r1", "r2"], [step("r1"), step("r2"), step("r1", "rollback")])
   one = "--root public --ignore shared"
   three = "{one} --ignore shared-cache --ignore lost+found"
   with_tool(() => {
-    build_site_with_shared()
-    build("shared-cache/x", "x\n", 1)
+    build_polls("public/", beside: ["shared/app.log", "shared-cache/x"])
     expect survey_with("{one} --format json", "r1\nr2\n")
       == CommandResult { exit_code: 3, stdout: with_gap }
     expect survey_with("{three} --format json", "r1\nr2\nr1\n")
@@ -289,16 +270,9 @@ test "a name that's anywhere in the log can't be ignored" with scenarios {
   options = "--root public --ignore shared --ignore {name} --format {each(Format.all).name}"
   stderr = "unchanged: the log names {name}, so --ignore can't leave it out\n"
   with_tool(() => {
-    build_site_with_shared()
+    build_polls("public/", beside: ["shared/app.log"])
     expect survey_with(options, "r0\nr1\nr2\n") == CommandResult { exit_code: 2, stderr }
   })
-}
-
-fn build_site_with_failed_builds() {
-  build("r1/public/index.html", "Polls close at 8\n", 1)
-  build("r2/public/index.html", "Polls close at 10\n", 1)
-  build("tmp.x7Qa/build.log", "failed\n", 1)
-  build("tmp.B2/public/index.html", "Polls\n", 1)
 }
 
 test "a star leaves out failed builds, in every format" with scenarios {
@@ -306,7 +280,7 @@ test "a star leaves out failed builds, in every format" with scenarios {
   served = record_of([entry_line("/gone.html", "", long_ago, november_3)])
   renewal = "{options} --skip /index.html --record served.jsonl --format record"
   with_tool(() => {
-    build_site_with_failed_builds()
+    build_polls("public/", beside: failed_builds)
     write_file("served.jsonl", served)
     expect survey_with(options, "r1\nr2\n") == CommandResult { exit_code: 0, stdout: clean_report }
     expect survey_with(renewal, "r1\nr2\n") == CommandResult { exit_code: 0, stdout: served }
@@ -316,40 +290,12 @@ test "a star leaves out failed builds, in every format" with scenarios {
 }
 
 test "a folder that no star matches is still a gap" with scenarios {
-  counts = `"kind":"new","downloads":1,"needless":0,"wasted_bytes":0,"stale":0}`
-  stdout = `{"releases":["r1","r2","shared"],"live":"r2","not_retained":[],`
-    + `"gaps":[{"path":"shared/public","reason":"no such file or folder"}],`
-    + `"collisions":[],"churn":[],"replay":[{"number":1,"release":"r1",`
-    + counts
-    + `,{"number":2,"release":"r2",`
-    + counts
-    + `],"wasted_bytes":0,"most_wasted_bytes":0,"changes":[]}`
-    + "\n"
+  stdout = clean_json(["r1", "r2", "shared"], [step("r1"), step("r2")], missing: ["shared/public"])
   with_tool(() => {
-    build_site_with_failed_builds()
-    build("shared/app.log", "started\n", 1)
+    build_polls("public/", beside: failed_builds + ["shared/app.log"])
     expect survey_with("--root public --ignore 'tmp.*' --format json", "r1\nr2\n")
       == CommandResult { exit_code: 3, stdout }
   })
-}
-
-// The JSON for a site with nothing wrong, of which only r1 was deployed.
-fn clean_json(releases: [Text], downloads: Int) -> Text {
-  """
-    \{"releases":["{releases.join("\",\"")}"],"live":"r1","not_retained":[],"gaps":[],
-    "collisions":[],"churn":[],"replay":[\{"number":1,"release":"r1","kind":"new",
-    "downloads":{downloads},"needless":0,"wasted_bytes":0,"stale":0}],
-    "wasted_bytes":0,"most_wasted_bytes":0,"changes":[]}
-    """.replace("\n", "")
-    + "\n"
-}
-
-fn expect_ignored(patterns: [Text], left_out: [Text], kept: [Text]) {
-  options = patterns.map(pattern => "--ignore '{pattern}' ").join("") + "--format json"
-  releases = ["r1"] + kept
-  for at, folder in releases + left_out { build("{folder}/index.html", "x".repeat(at), 1) }
-  expect survey_with(options, "r1\n")
-    == CommandResult { exit_code: 0, stdout: clean_json(releases, downloads: 1) }
 }
 
 test "a star's NAME has to match the whole name, in the same case" with scenarios {
@@ -388,7 +334,7 @@ test "a star matches nothing inside a release, and --skip takes it literally" wi
     }
 
     expect survey_with("--ignore '*tmp.*' --skip '/tmp.*' --format json", "r1\n")
-      == CommandResult { exit_code: 0, stdout: clean_json(["r1"], downloads: 3) }
+      == CommandResult { exit_code: 0, stdout: clean_json(["r1"], [step("r1", downloads: 3)]) }
   })
 }
 
@@ -398,7 +344,7 @@ test "a star can't hide a deployed release, be it a folder or a link" with scena
   options = "--root public --ignore '{pattern}' --format {each(Format.all).name}"
   stderr = "unchanged: the log names {name}, so --ignore can't leave it out\n"
   with_tool(() => {
-    build_site_with_failed_builds()
+    build_polls("public/", beside: failed_builds)
     file_details.make_symlink("r1", "site/link")
     expect survey_with(options, "r0\ntmp.B2\nlink\nr2\n") == CommandResult { exit_code: 2, stderr }
   })
@@ -406,7 +352,7 @@ test "a star can't hide a deployed release, be it a folder or a link" with scena
 
 test "a star may match a logged release that's gone, which is still listed" with scenarios {
   with_tool(() => {
-    build_site_with_failed_builds()
+    build_polls("public/", beside: failed_builds)
     spelled_out = survey_with("--root public --ignore tmp.x7Qa --ignore tmp.B2", "tmp.0\nr1\n")
     expect spelled_out.exit_code == 0 and spelled_out.stdout.contains("not retained: tmp.0\n")
     expect survey_with("--root public --ignore 'tmp.*'", "tmp.0\nr1\n") == spelled_out
@@ -481,18 +427,6 @@ test "the JSON report" with scenarios {
   })
 }
 
-fn entry_line(address: Str, text: Str, time: Int, seen: Int) -> Text {
-  digest = codec.hex(sha256.sha256(text))
-  """
-    \{"address":"{address}","size":{text.size},"time":{time},"sha256":"{digest}","seen":{seen}}
-
-    """
-}
-
-fn record_of(lines: [Text]) -> Text { "{lines.join("")}\{\"entries\":{lines.size}}\n" }
-
-const new_year = 1_798_761_600  // the time that `survey_with` gives as --now
-
 test "a record has the logged releases' files as they are, and exits with 0" with scenarios {
   logo = "x".repeat(2000)
   stdout = record_of([
@@ -539,10 +473,6 @@ test "an incomplete survey gives no record" with scenarios {
       == CommandResult { exit_code: 3, stderr: "{refusal}: r2/index.html: access is denied\n" }
   })
 }
-
-const long_ago = 1_000_000_007
-const november_3 = 1_793_664_000
-const day = 86_400
 
 test "a new record carries over all of the old one that isn't forgotten" with scenarios {
   gone = entry_line("/gone.html", "", long_ago, november_3 + 2 * day)
@@ -637,14 +567,7 @@ test "with a record, both reports have a list of clashes, even an empty one" wit
     Proposed times: 0 files to change
 
     """
-  as_json = [
-    `{"releases":["r2","r3"],"live":"r3","not_retained":["r1"],"gaps":[],`,
-    `"collisions":[],"remembered":[],"churn":[],"replay":[`,
-    `{"number":2,"release":"r2","kind":"new","downloads":1,"needless":0,"wasted_bytes":0,"stale":0},`,
-    `{"number":3,"release":"r3","kind":"new","downloads":1,"needless":0,"wasted_bytes":0,"stale":0}],`,
-    `"wasted_bytes":0,"most_wasted_bytes":0,"changes":[]}`,
-    "\n",
-  ].join("")
+  as_json = clean_json(["r2", "r3"], [step("r2"), step("r3")], gone: ["r1"], has_record: true)
 
   // The first two clash only with each other, and the third isn't churn.
   lines = [8, 7, 9].map(
@@ -711,19 +634,10 @@ test "the script gives a page that has come back the time that readers hold" wit
   })
 }
 
-fn build_two_releases(second: Str = "r2") {
-  build("r1/index.html", "Polls close at 8\n", 1)
-  build("{second}/index.html", "Polls close at 10\n", 1)
-}
-
-fn is_refusal(result: CommandResult, culprit: Str) -> Bool {
-  result.exit_code == 2 and result.stdout == "" and result.stderr.contains(culprit)
-}
-
 test "a second --record is refused" with scenarios {
   options = "--record a.jsonl --record b.jsonl --format {each(Format.all).name}"
   with_tool(() => {
-    build_two_releases()
+    build_polls()
     write_file("a.jsonl", record_of([entry_line("/gone.html", "", long_ago, november_3)]))
     write_file("b.jsonl", record_of([]))
     expect is_refusal(survey_with(options, "r1\nr2\n"), "--record")
@@ -734,7 +648,7 @@ test "a new record has the entries of every record that's named, or isn't printe
   names = List.filled_by(each(1..=3), _ => each("a", "b"))
   options = names.map(name => "--record{each(" ", "=")}{name} --format record").join(" ")
   with_tool(() => {
-    build_two_releases()
+    build_polls()
     for name in names {
       write_file(name, record_of([entry_line("/{name}", "", 1, 2)]))
     }
@@ -747,7 +661,7 @@ test "a new record has the entries of every record that's named, or isn't printe
 
 test "a value or an operand that's spelled --record isn't a second one" with scenarios {
   with_tool(() => {
-    build_two_releases()
+    build_polls()
     write_file("a", record_of([]))
     write_file("--record", "r1\n")
     expect run_command("--record a --ignore=--record -- site --record").exit_code == 0
@@ -757,7 +671,7 @@ test "a value or an operand that's spelled --record isn't a second one" with sce
 test "a log is refused for a / in a name, or a comment that's a folder's name" with scenarios {
   (second, log, line) = each(("r2", "r1/\nr2\n", "r1/"), ("#2", "r1\n#2\n", "#2"))
   with_tool(() => {
-    build_two_releases(second)
+    build_polls(second: second)
     expect is_refusal(survey_with("--format {each(Format.all).name}", log), line)
   })
 }
@@ -789,8 +703,7 @@ test "however a line gives a release's name or path, it's recorded or the line i
 test "any other comment means nothing" (remark: Text) with scenarios {
   comments = "#notes\n#2/\n# 2\n#2 failed\n#\n##{remark.replace("\n", "")}\n"
   with_tool(() => {
-    build_two_releases("#2")
-    build("#notes", "a plain file", 1)
+    build_polls(second: "#2", beside: ["#notes"])
     plain = survey_with("", "r1\n")
     expect plain.exit_code == 0 and survey_with("", "r1\n{comments}") == plain
   })
@@ -804,15 +717,14 @@ test "--new is refused if it's missing, ignored, no name for the log, or repeate
     ("r2", "--new r22 --new=r2", "--new can be given only once"),
   )
   with_tool(() => {
-    build_two_releases(second)
+    build_polls(second: second)
     expect is_refusal(survey_with("{options} --format {each(Format.all).name}", "r1\n"), culprit)
   })
 }
 
 test "--new adds nothing to a record" with scenarios {
   with_tool(() => {
-    build_two_releases()
-    build("r2/results.html", "Too close to call\n", 1)
+    build_polls(beside: ["r2/results.html"])
     expect survey_with("--new r2 --skip /index.html --format record", "r1\n")
       == CommandResult { exit_code: 0, stdout: record_of([]) }
   })
@@ -825,7 +737,7 @@ test "--new may name a logged release, and adds nothing to the replay" with scen
     .replace("2  r2", "3  r2")
     .replace("1  r1", "2  r1")
   with_tool(() => {
-    build_two_releases()
+    build_polls()
     expect survey_with("--new r1 --ignore 'old-*'", log) == CommandResult { exit_code: 0, stdout }
   })
 }
