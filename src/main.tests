@@ -1,50 +1,23 @@
-// These tests run the real main on a simulated machine.
+// Runs the real main on a simulated machine, for the tests in end_to_end/.
 import file_details
+import io
 import server/scenarios { CommandResult, run_command, write_file }
+import ./fake_site { build, build_news_site, build_polls, failed_builds, in_site, news_log }
 import ./end_to_end/outputs {
   clean_json, clean_report, day, entry_line, long_ago, new_year, november_3, record_of, step,
 }
-import ./fake_site { build, build_polls, in_site }
 
-fn with_tool(scene: fn()) { scenarios.run(main, autostart: false, scene) }
+pub fn with_tool(scene: fn()) { scenarios.run(main, autostart: false, scene) }
 
-fn survey_with(options: Str, log: Str) -> CommandResult {
+pub fn survey_with(options: Str, log: Str) -> CommandResult {
   run_command("site - --now 2027-01-01T00:00:00Z {options}", input: log)
 }
 
-fn build_news_site() {
-  for (release, script, page, seconds) in [
-    ("r1", "v=1", "Rain", 60),
-    ("r2", "v=22", "Snow", 120),
-    ("r3", "v=3", "Rain", 180),
-  ] {
-    build("{release}/app.js", script, 1)
-    build("{release}/index.html", page, seconds)
-    build("{release}/img/logo.png", "x".repeat(2000), seconds)
-  }
-
-  build("r4/app.js", "v=44", 1)
-}
-
-const news_log = "r0\nr1\nr2\nr3\nr2\n"
-
-const failed_builds: List<Text> = ["tmp.x7Qa/build.log", "tmp.B2/public/index.html"]
+// Makes a test run once for each value of --format.
+pub fn every_format() -> Text { each(Format.all).name }
 
 fn is_refusal(result: CommandResult, culprit: Str) -> Bool {
   result.exit_code == 2 and result.stdout == "" and result.stderr.contains(culprit)
-}
-
-// Surveys a site whose build gives every file this time, and passes on the report's advice.
-fn expect_advice_to_retire(seconds: Int) {
-  build("a/x", "1", seconds)
-  build("b/x", "2", seconds)
-  build("b/y", "3", seconds)
-  first = survey_with("", "a\nb").stdout
-  expect first.contains("2 files to change")
-
-  advice = first.lines().last() else panic("the report has lines")
-  second = survey_with(advice, "a\nb")
-  expect second.stderr == "" and second.stdout.contains("3 files to change")
 }
 
 fn expect_ignored(patterns: [Text], left_out: [Text], kept: [Text]) {
@@ -53,122 +26,6 @@ fn expect_ignored(patterns: [Text], left_out: [Text], kept: [Text]) {
   for at, folder in releases + left_out { build("{folder}/index.html", "x".repeat(at), 1) }
   expect survey_with(options, "r1\n")
     == CommandResult { exit_code: 0, stdout: clean_json(releases, [step("r1")]) }
-}
-
-test "the report on a site with every kind of finding" with scenarios {
-  expected = """
-    Surveyed 10 files at 3 addresses in 4 releases. The live one is r2.
-    Compared, but never deployed: r4
-    Deployed, but not retained: r0
-
-    Changed but looks unchanged: 2 collisions
-      /app.js: 3 bytes, 1970-01-01T00:00:01Z
-        version 1 in r1
-        version 2 in r3
-        A reader who downloads it at #2 (r1) and returns at #4 (r3) keeps the wrong version.
-      /app.js: 4 bytes, 1970-01-01T00:00:01Z
-        version 1 in r2
-        version 2 in r4
-        No two of these versions have been live yet.
-
-    Unchanged but looks changed: 2 addresses
-      /img/logo.png: 6,000 bytes wasted
-        the same 2,000 bytes
-          1970-01-01T00:01:00Z in r1
-          1970-01-01T00:02:00Z in r2
-          1970-01-01T00:03:00Z in r3
-      /index.html: 0 bytes wasted, or up to 4 by skipping releases
-        the same 4 bytes
-          1970-01-01T00:01:00Z in r1
-          1970-01-01T00:03:00Z in r3
-
-    Replay, for a reader who fetches every address after every deployment
-      #  release            downloads  needless  wasted bytes  stale
-      2  r1                         3         0             0      0
-      3  r2                         3         1         2,000      0
-      4  r3                         3         1         2,000      0
-      5  r2       rollback          3         1         2,000      0
-      Wasted: 6,000 bytes. With the unluckiest skips at each address: 6,004 bytes.
-
-    Proposed times: 7 files to change
-      /app.js in r1: 1970-01-01T00:00:01Z -> 2026-12-31T23:59:59Z
-      /app.js in r2: 1970-01-01T00:00:01Z -> 2027-01-01T00:00:00Z
-      /app.js in r3: 1970-01-01T00:00:01Z -> 2027-01-01T00:00:00Z
-      /app.js in r4: 1970-01-01T00:00:01Z -> 2026-12-31T23:59:59Z
-      /img/logo.png in r1: 1970-01-01T00:01:00Z -> 1970-01-01T00:02:00Z
-      /img/logo.png in r3: 1970-01-01T00:03:00Z -> 1970-01-01T00:02:00Z
-      /index.html in r1: 1970-01-01T00:01:00Z -> 1970-01-01T00:03:00Z
-      Readers will download 1 live file once more.
-      Browsers remember old times. If the build keeps using this one, give later surveys
-      --retire 1970-01-01T00:00:01Z
-
-    """
-  with_tool(() => {
-    build_news_site()
-    expect survey_with("", news_log) == CommandResult { exit_code: 1, stdout: expected }
-  })
-}
-
-test "a healthy site exits with 0, and one with a gap never does" with scenarios {
-  with_tool(() => {
-    for name in ["a/x", "b/x"] { build(name, "same", 1) }
-    expect survey_with("", "a\nb").exit_code == 0
-
-    file_details.chmod("site/a/x", 0)
-    result = survey_with("", "a\nb")
-    expect result.exit_code == 3
-    expect result.stdout.contains("INCOMPLETE: 1 path")
-      and result.stdout.contains("a/x: access is denied")
-
-    as_json = survey_with("--format json", "a\nb")
-    expect as_json.exit_code == 3
-    expect as_json.stdout.contains(`"gaps":[{"path":"a/x","reason":"access is denied"}]`)
-
-    stderr = "unchanged: no script, as the survey is incomplete: a/x: access is denied\n"
-    expect survey_with("--format script", "a\nb") == CommandResult { exit_code: 3, stderr }
-  })
-}
-
-test "long lists are cut short, and names can't control the terminal" with scenarios {
-  with_tool(() => {
-    for n in 0..12 {
-      build("a/\u{1b}{n}", "1", 1)
-      build("b/\u{1b}{n}", "2", 1)
-    }
-
-    expect survey_with("", "a\nb").stdout.contains("and 2 more, which --all shows")
-    everything = survey_with("--all", "a\nb").stdout
-    expect everything.count("version 1 in a") == 12 and not everything.contains("\u{1b}")
-  })
-}
-
-test "of many releases that are gone, the report names the latest" with scenarios {
-  log = "{List.filled_by(12, n => "{n}").join("\n")}\na"
-  with_tool(() => {
-    build("a/x", "1", 1)
-    latest = "2, 3, 4, 5, 6, 7, 8, 9, 10, 11\n"
-    expect survey_with("", log).stdout.contains("not retained: 2 more, and then {latest}")
-    expect survey_with("--all", log).stdout.contains("not retained: 0, 1, {latest}")
-  })
-}
-
-test "the report suggests retiring the time that has the most collisions" with scenarios {
-  with_tool(() => {
-    for (name, seconds) in [("w", 1), ("x", 2), ("y", 2), ("z", 3)] {
-      build("a/{name}", "1", seconds)
-      build("b/{name}", "2", seconds)
-    }
-
-    expect survey_with("", "a\nb").stdout.ends_with("--retire 1970-01-01T00:00:02Z\n")
-  })
-}
-
-test "a time in milliseconds that was taken for seconds can be retired" with scenarios {
-  with_tool(() => expect_advice_to_retire(1_798_761_600_000))
-}
-
-test "whatever time the report says to retire, --retire takes it" (seconds: Int) with scenarios {
-  with_tool(() => expect_advice_to_retire(seconds))
 }
 
 test "a wrong folder or log is refused" with scenarios {
@@ -267,7 +124,7 @@ test "--ignore leaves in a release's own folder of that name" with scenarios {
 
 test "a name that's anywhere in the log can't be ignored" with scenarios {
   name = each("r0", "r1", "r2")
-  options = "--root public --ignore shared --ignore {name} --format {each(Format.all).name}"
+  options = "--root public --ignore shared --ignore {name} --format {every_format()}"
   stderr = "unchanged: the log names {name}, so --ignore can't leave it out\n"
   with_tool(() => {
     build_polls("public/", beside: ["shared/app.log"])
@@ -341,7 +198,7 @@ test "a star matches nothing inside a release, and --skip takes it literally" wi
 test "a star can't hide a deployed release, be it a folder or a link" with scenarios {
   (pattern, name) =
     each(("*", "tmp.B2"), ("tmp.*", "tmp.B2"), ("*2", "tmp.B2"), ("r*", "r2"), ("l*", "link"))
-  options = "--root public --ignore '{pattern}' --format {each(Format.all).name}"
+  options = "--root public --ignore '{pattern}' --format {every_format()}"
   stderr = "unchanged: the log names {name}, so --ignore can't leave it out\n"
   with_tool(() => {
     build_polls("public/", beside: failed_builds)
@@ -356,74 +213,6 @@ test "a star may match a logged release that's gone, which is still listed" with
     spelled_out = survey_with("--root public --ignore tmp.x7Qa --ignore tmp.B2", "tmp.0\nr1\n")
     expect spelled_out.exit_code == 0 and spelled_out.stdout.contains("not retained: tmp.0\n")
     expect survey_with("--root public --ignore 'tmp.*'", "tmp.0\nr1\n") == spelled_out
-  })
-}
-
-test "--retire keeps a new build from reviving a time that was fixed" with scenarios {
-  with_tool(() => {
-    // Both of these had time 1 until the last fix, and some browsers still hold them that way.
-    build("a/x", "1", 500)
-    build("b/x", "2", 501)
-    build("c/x", "3", 1)
-    expect survey_with("", "a\nb").exit_code == 0
-
-    result = survey_with("--retire 1970-01-01T00:00:01Z", "a\nb")
-    expect result.exit_code == 1
-    expect result.stdout.ends_with(
-      "1 file to change\n  /x in c: 1970-01-01T00:00:01Z -> 2027-01-01T00:00:00Z\n"
-    )
-  })
-}
-
-test "every --retire counts, and stands for its whole second" with scenarios {
-  with_tool(() => {
-    for (name, seconds) in [("a/w", -1), ("a/x", 0), ("a/y", 1)] { build(name, "1", seconds) }
-    retired = ["1969-12-31T23:59:59.5Z", "1970-01-01T00:00:01Z", "2027-01-01T00:00:00Z"]
-    result = survey_with(retired.map(time => "--retire {time} ").join("") + "--format script", "a")
-    expect result.exit_code == 1 and result.stdout.count("set_time @") == 1
-    expect result.stdout.ends_with("set_time @1798761599 \\\n  ./a/w \\\n  ./a/y\n")
-  })
-}
-
-test "without --now, new times count back from the clock" with scenarios {
-  with_tool(() => {
-    build("a/x", "1", 1)
-    build("b/x", "2", 1)
-    started = Clock.now().seconds()
-    commands = run_command("site - --format script", input: "a\nb").stdout
-    ended = Clock.now().seconds()
-    expect [started, ended].any(
-      now => commands.ends_with("@{now - 1} \\\n  ./a/x\nset_time @{now} \\\n  ./b/x\n")
-    )
-  })
-}
-
-test "the JSON report" with scenarios {
-  expected = [
-    `{"releases":["a","b"],"live":"b","not_retained":["old"],"gaps":[],`,
-    `"collisions":[{"address":"/x","size":1,"time":1,"versions":[["a"],["b"]]}],`,
-    `"churn":[{"address":"/y","wasted_bytes":2,"most_wasted_bytes":2,`,
-    `"versions":[{"size":2,"times":{"a":5,"b":6}}]}],"replay":[`,
-    `{"number":2,"release":"a","kind":"new","downloads":2,"needless":0,"wasted_bytes":0,"stale":0},`,
-    `{"number":3,"release":"b","kind":"new","downloads":1,"needless":1,"wasted_bytes":2,"stale":1}],`,
-    `"wasted_bytes":2,"most_wasted_bytes":2,"changes":[`,
-    `{"address":"/x","release":"a","from":1,"to":1798761599},`,
-    `{"address":"/x","release":"b","from":1,"to":1798761600},`,
-    `{"address":"/y","release":"a","from":5,"to":6}]}`,
-    "\n",
-  ].join("")
-  with_tool(() => {
-    for (name, text, seconds) in [
-      ("a/x", "1", 1),
-      ("b/x", "2", 1),
-      ("a/y", "yy", 5),
-      ("b/y", "yy", 6),
-    ] {
-      build(name, text, seconds)
-    }
-
-    expect survey_with("--format json", "old\na\nb")
-      == CommandResult { exit_code: 1, stdout: expected }
   })
 }
 
@@ -528,7 +317,7 @@ test "--forget is refused without --record" with scenarios {
 
 test "a missing or damaged record is named, and nothing is printed" with scenarios {
   line = entry_line("/index.html", "Polls close at 8\n", long_ago, november_3)
-  options = "--record served.jsonl --format {each(Format.all).name}"
+  options = "--record served.jsonl --format {every_format()}"
   damaged: List<(Text, Text)> = [
     ("", "it's empty"),
     (line + line, "it doesn't end with a whole line that counts its entries"),
@@ -635,7 +424,7 @@ test "the script gives a page that has come back the time that readers hold" wit
 }
 
 test "a second --record is refused" with scenarios {
-  options = "--record a.jsonl --record b.jsonl --format {each(Format.all).name}"
+  options = "--record a.jsonl --record b.jsonl --format {every_format()}"
   with_tool(() => {
     build_polls()
     write_file("a.jsonl", record_of([entry_line("/gone.html", "", long_ago, november_3)]))
@@ -672,7 +461,7 @@ test "a log is refused for a / in a name, or a comment that's a folder's name" w
   (second, log, line) = each(("r2", "r1/\nr2\n", "r1/"), ("#2", "r1\n#2\n", "#2"))
   with_tool(() => {
     build_polls(second: second)
-    expect is_refusal(survey_with("--format {each(Format.all).name}", log), line)
+    expect is_refusal(survey_with("--format {every_format()}", log), line)
   })
 }
 
@@ -718,7 +507,7 @@ test "--new is refused if it's missing, ignored, no name for the log, or repeate
   )
   with_tool(() => {
     build_polls(second: second)
-    expect is_refusal(survey_with("{options} --format {each(Format.all).name}", "r1\n"), culprit)
+    expect is_refusal(survey_with("{options} --format {every_format()}", "r1\n"), culprit)
   })
 }
 
