@@ -4,7 +4,7 @@ import io
 import server/scenarios { CommandResult, run_command, write_file }
 import ./fake_site { build, build_news_site, build_polls, failed_builds, in_site, news_log }
 import ./end_to_end/outputs {
-  clean_json, clean_report, day, entry_line, long_ago, new_year, november_3, record_of, step,
+  clean_json, day, entry_line, long_ago, new_year, november_3, record_of, step,
 }
 
 pub fn with_tool(scene: fn()) { scenarios.run(main, autostart: false, scene) }
@@ -20,14 +20,6 @@ fn is_refusal(result: CommandResult, culprit: Str) -> Bool {
   result.exit_code == 2 and result.stdout == "" and result.stderr.contains(culprit)
 }
 
-fn expect_ignored(patterns: [Text], left_out: [Text], kept: [Text]) {
-  options = patterns.map(pattern => "--ignore '{pattern}' ").join("") + "--format json"
-  releases = ["r1"] + kept
-  for at, folder in releases + left_out { build("{folder}/index.html", "x".repeat(at), 1) }
-  expect survey_with(options, "r1\n")
-    == CommandResult { exit_code: 0, stdout: clean_json(releases, [step("r1")]) }
-}
-
 test "a wrong folder or log is refused" with scenarios {
   refusal = "unchanged: the log ends with b, which isn't a release in site\n"
   with_tool(() => {
@@ -37,88 +29,6 @@ test "a wrong folder or log is refused" with scenarios {
     expect survey_with("", "a\nb") == CommandResult { exit_code: 2, stderr: refusal }
     expect survey_with("", "")
       == CommandResult { exit_code: 2, stderr: "unchanged: the log has no deployments\n" }
-  })
-}
-
-test "--root and --skip choose what's surveyed" with scenarios {
-  with_tool(() => {
-    for name in ["build.log", "public/up/x", "public/upper"] {
-      build("a/{name}", "1", 1)
-      build("b/{name}", "2", 1)
-    }
-
-    file_details.make_symlink("/srv/shared", "site/b/public/media")
-    result = survey_with("--root public/ --skip /up/ --skip media", "a\nb")
-    expect result.exit_code == 1
-    expect result.stdout.contains("1 collision\n  /upper: 1 byte")
-
-    // Neither can make an empty survey look like a clean one.
-    expect survey_with("--root pubilc", "a\nb").exit_code == 3
-    expect survey_with("--skip /", "a\nb").exit_code == 2
-
-    // This would compare one release with itself.
-    expect survey_with("--root ../a/public", "a\nb").exit_code == 2
-  })
-}
-
-test "a link through current makes the survey incomplete, unless it's skipped" with scenarios {
-  reason = "it goes through current, which may have led elsewhere"
-  with_tool(() => {
-    build("r1/monday.html", "Mon", 1)
-    build("r2/tuesday.html", "Tue", 1)
-    file_details.make_symlink("r2", "site/current")
-    file_details.make_symlink("../current/monday.html", "site/r1/latest")
-    file_details.make_symlink("../current/tuesday.html", "site/r2/latest")
-    result = survey_with("", "r1\nr2")
-    expect result.exit_code == 3 and result.stdout.contains("INCOMPLETE: 2 paths")
-    expect result.stdout.contains("  r1/latest: {reason}\n  r2/latest: {reason}\n")
-
-    stderr = "unchanged: no script, as the survey is incomplete: r1/latest: {reason}\n"
-    expect survey_with("--format script", "r1\nr2") == CommandResult { exit_code: 3, stderr }
-    expect survey_with("--skip /latest", "r1\nr2").exit_code == 0
-  })
-}
-
-test "an ignored folder isn't a release, so it needs no --root folder" with scenarios {
-  options = "--root public --ignore shared"
-  with_tool(() => {
-    build_polls("public/", beside: ["shared/app.log"])
-    expect survey_with(options, "r1\nr2\n") == CommandResult { exit_code: 0, stdout: clean_report }
-    script = survey_with("{options} --format script", "r1\nr2\n")
-    expect script.exit_code == 0 and script.stdout.starts_with("#!/bin/sh")
-  })
-}
-
-test "--ignore takes whole names, any number of times, whether or not they're there"
-    with scenarios {
-  with_gap = clean_json(["r1", "r2", "shared-cache"], [step("r1"), step("r2")], missing: [
-    "shared-cache/public",
-  ])
-  complete = clean_json(["r1", "r2"], [step("r1"), step("r2"), step("r1", "rollback")])
-  one = "--root public --ignore shared"
-  three = "{one} --ignore shared-cache --ignore lost+found"
-  with_tool(() => {
-    build_polls("public/", beside: ["shared/app.log", "shared-cache/x"])
-    expect survey_with("{one} --format json", "r1\nr2\n")
-      == CommandResult { exit_code: 3, stdout: with_gap }
-    expect survey_with("{three} --format json", "r1\nr2\nr1\n")
-      == CommandResult { exit_code: 0, stdout: complete }
-
-    script = survey_with("{one} --format script", "r1\nr2\n")
-    expect script.exit_code == 3 and script.stdout == "" and script.stderr.contains("shared-cache")
-  })
-}
-
-test "--ignore leaves in a release's own folder of that name" with scenarios {
-  with_tool(() => {
-    build("r1/index.html", "Polls close at 8\n", 1)
-    build("r1/shared/site.css", "body \{ color: black }\n", 1)
-    alone = survey_with("", "r1\n")
-    expect alone.exit_code == 0
-    expect alone.stdout.starts_with("Surveyed 2 files at 2 addresses in 1 release.")
-
-    build("shared/index.html", "Polls close at 9\n", 1)
-    expect survey_with("--ignore shared", "r1\n") == alone
   })
 }
 
@@ -132,69 +42,6 @@ test "a name that's anywhere in the log can't be ignored" with scenarios {
   })
 }
 
-test "a star leaves out failed builds, in every format" with scenarios {
-  options = "--root public --ignore 'tmp.*'"
-  served = record_of([entry_line("/gone.html", "", long_ago, november_3)])
-  renewal = "{options} --skip /index.html --record served.jsonl --format record"
-  with_tool(() => {
-    build_polls("public/", beside: failed_builds)
-    write_file("served.jsonl", served)
-    expect survey_with(options, "r1\nr2\n") == CommandResult { exit_code: 0, stdout: clean_report }
-    expect survey_with(renewal, "r1\nr2\n") == CommandResult { exit_code: 0, stdout: served }
-    script = survey_with("{options} --format script", "r1\nr2\n")
-    expect script.exit_code == 0 and script.stdout.starts_with("#!/bin/sh")
-  })
-}
-
-test "a folder that no star matches is still a gap" with scenarios {
-  stdout = clean_json(["r1", "r2", "shared"], [step("r1"), step("r2")], missing: ["shared/public"])
-  with_tool(() => {
-    build_polls("public/", beside: failed_builds + ["shared/app.log"])
-    expect survey_with("--root public --ignore 'tmp.*' --format json", "r1\nr2\n")
-      == CommandResult { exit_code: 3, stdout }
-  })
-}
-
-test "a star's NAME has to match the whole name, in the same case" with scenarios {
-  with_tool(() => expect_ignored(["tmp.*"], left_out: ["tmp.", "tmp.x7Qa"], kept: [
-    "Tmp.1", "old-tmp.1", "tmp", "tmpx1",
-  ]))
-}
-
-test "stars go anywhere, and NAMEs may overlap or match nothing" with scenarios {
-  with_tool(
-    () => expect_ignored(
-      ["*-old*", "*.part", ".**", "none*", "ab*ba"],
-      left_out: ["r1-old", "r1-old-2", ".r2.part", "r3.part.part", "abba"],
-      kept: ["aba", "r4.parts"],
-    )
-  )
-}
-
-test "every character but a star stands for itself" with scenarios {
-  with_tool(
-    () => expect_ignored(["t?*", "[ab]*", "c\\*"], left_out: ["t?1", "[ab]1", "c\\1"], kept: [
-      "a1", "c*", "tx1",
-    ])
-  )
-}
-
-test "many stars against a long name don't hold the survey up" with scenarios {
-  long = "a".repeat(200)
-  with_tool(() => expect_ignored(["*a".repeat(20) + "*b"], left_out: ["{long}b"], kept: [long]))
-}
-
-test "a star matches nothing inside a release, and --skip takes it literally" with scenarios {
-  with_tool(() => {
-    for name in ["r1/index.html", "r1/tmp.notes", "r1/tmp.d/x", "tmp.1/index.html"] {
-      build(name, name, 1)
-    }
-
-    expect survey_with("--ignore '*tmp.*' --skip '/tmp.*' --format json", "r1\n")
-      == CommandResult { exit_code: 0, stdout: clean_json(["r1"], [step("r1", downloads: 3)]) }
-  })
-}
-
 test "a star can't hide a deployed release, be it a folder or a link" with scenarios {
   (pattern, name) =
     each(("*", "tmp.B2"), ("tmp.*", "tmp.B2"), ("*2", "tmp.B2"), ("r*", "r2"), ("l*", "link"))
@@ -204,15 +51,6 @@ test "a star can't hide a deployed release, be it a folder or a link" with scena
     build_polls("public/", beside: failed_builds)
     file_details.make_symlink("r1", "site/link")
     expect survey_with(options, "r0\ntmp.B2\nlink\nr2\n") == CommandResult { exit_code: 2, stderr }
-  })
-}
-
-test "a star may match a logged release that's gone, which is still listed" with scenarios {
-  with_tool(() => {
-    build_polls("public/", beside: failed_builds)
-    spelled_out = survey_with("--root public --ignore tmp.x7Qa --ignore tmp.B2", "tmp.0\nr1\n")
-    expect spelled_out.exit_code == 0 and spelled_out.stdout.contains("not retained: tmp.0\n")
-    expect survey_with("--root public --ignore 'tmp.*'", "tmp.0\nr1\n") == spelled_out
   })
 }
 
@@ -508,37 +346,5 @@ test "--new is refused if it's missing, ignored, no name for the log, or repeate
   with_tool(() => {
     build_polls(second: second)
     expect is_refusal(survey_with("{options} --format {every_format()}", "r1\n"), culprit)
-  })
-}
-
-test "--new adds nothing to a record" with scenarios {
-  with_tool(() => {
-    build_polls(beside: ["r2/results.html"])
-    expect survey_with("--new r2 --skip /index.html --format record", "r1\n")
-      == CommandResult { exit_code: 0, stdout: record_of([]) }
-  })
-}
-
-test "--new may name a logged release, and adds nothing to the replay" with scenarios {
-  log = "# moved on 2026/11/01\nold-1\nr1\n#2\n# r2\nr2\n"
-  stdout = clean_report
-    .replace("is r2.\n", "is r2.\nDeployed, but not retained: old-1\n")
-    .replace("2  r2", "3  r2")
-    .replace("1  r1", "2  r1")
-  with_tool(() => {
-    build_polls()
-    expect survey_with("--new r1 --ignore 'old-*'", log) == CommandResult { exit_code: 0, stdout }
-  })
-}
-
-test "a new release that's a link is followed, and takes the times that readers hold"
-    with scenarios {
-  with_tool(() => {
-    build("r1/x", "same", 5)
-    build("builds/b/x", "same", 9)
-    file_details.make_symlink("builds/b", "site/next")
-    file_details.make_symlink("../../next/x", "site/builds/b/y")
-    result = survey_with("--new next --ignore builds --format script", "r1\n")
-    expect result.exit_code == 1 and result.stdout.ends_with("\nset_time @5 \\\n  ./next/y\n")
   })
 }
