@@ -1,4 +1,4 @@
-// What the program refuses to run on: a log, --ignore, --new or a record that can't be right.
+// What the program refuses to run on: a log, an option or a record that can't be right.
 import file_details
 import io
 import server/scenarios { CommandResult, run_command, write_file }
@@ -92,10 +92,45 @@ test "--new is refused if it's missing, ignored, no name for the log, or repeate
     ("r2-old-look", "--new r2-old-look --ignore '*-old*'", "'r2-old-look', so --ignore"),
     ("#2", "--new '#2'", "'#2', which the log couldn't hold"),
     ("r2", "--new r22 --new=r2", "--new can be given only once"),
+    ("r2", "--new r2 --new=r2", "--new can be given only once"),
+    ("r2", "--new notes", "'notes', which isn't a folder or link"),
   )
   with_tool(() => {
-    build_polls(second: second)
+    build_polls(second: second, beside: ["notes"])
     expect is_refusal(survey_with("{options} --format {every_format()}", "r1\n"), culprit)
+  })
+}
+
+test "--new doesn't excuse an empty log, or one whose last release isn't there" {
+  with_tool(() => {
+    build_polls()
+    expect is_refusal(survey_with("--new r1 --format script", "# nothing yet\n\n"), "deployments")
+    expect is_refusal(survey_with("--new r2 --format record", "r1\nr22\n"), "r22")
+  })
+}
+
+test "of two faults, the one that's checked first is named" {
+  // Each case has the next one's fault as well as its own.
+  (command, log, culprit) = each(
+    ("site --new '#3' --ignore '#*'", "r1", "'#3', which the log couldn't hold"),
+    ("site --new r1 --ignore r1", "r1", "--new names 'r1', so --ignore"),
+    ("nowhere --ignore 'r*' --ignore old", "r1\nold", "the log names old,"),
+    ("nowhere", "#2\nr1", "no such file or folder"),
+    ("site --ignore 'r*'", "r1\n#2", "line #2 is a comment"),
+    ("site --ignore 'r*' --new next", "r1", "the log names r1,"),
+    ("site --new next", "r1/", "'next', which isn't a folder or link in site"),
+    ("site", "r1/\nold", "the log has the line r1/,"),
+  )
+  with_tool(() => {
+    build_polls(second: "#2")
+    expect is_refusal(run_command("{command} -", input: log), culprit)
+  })
+}
+
+test "a --root with .. in it is refused" {
+  with_tool(() => {
+    build_polls()
+    expect is_refusal(survey_with("--root ../r1", "r1\nr2\n"), "inside")
   })
 }
 

@@ -1,7 +1,7 @@
 // What the report and JSON show, and the exit codes that go with them.
 import file_details
 import server/scenarios { CommandResult }
-import ../fake_site { build, build_news_site, news_log }
+import ../fake_site { build, build_news_site, build_polls, news_log }
 import ../main { survey_with, with_tool }
 
 with scenarios
@@ -89,6 +89,34 @@ test "the JSON report" {
   })
 }
 
+test "the replay has rollbacks and redeploys, but not the release that --new names" {
+  stdout = """
+    Surveyed 4 files at 2 addresses in 3 releases. The live one is r2.
+    Compared, but never deployed: r3
+
+    Changed but looks unchanged: 0 collisions
+
+    Unchanged but looks changed: 0 addresses
+
+    Replay, for a reader who fetches every address after every deployment
+      #  release            downloads  needless  wasted bytes  stale
+      1  r1                         1         0             0      0
+      2  r2                         2         0             0      0
+      3  r1       rollback          1         0             0      0
+      4  r2       redeploy          1         0             0      0
+      5  r2       redeploy          0         0             0      0
+      Wasted: 0 bytes. With the unluckiest skips at each address: 0 bytes.
+
+    Proposed times: 0 files to change
+
+    """
+  with_tool(() => {
+    build_polls(beside: ["r2/results.html", "r3/index.html"])
+    expect survey_with("--new r3", "r1\r\n\r\n r2 \r\nr1\r\nr2\r\nr2")
+      == CommandResult { exit_code: 0, stdout }
+  })
+}
+
 test "a healthy site exits with 0, and one with a gap never does" {
   with_tool(() => {
     for name in ["a/x", "b/x"] { build(name, "same", 1) }
@@ -129,5 +157,44 @@ test "of many releases that are gone, the report names the latest" {
     latest = "2, 3, 4, 5, 6, 7, 8, 9, 10, 11\n"
     expect survey_with("", log).stdout.contains("not retained: 2 more, and then {latest}")
     expect survey_with("--all", log).stdout.contains("not retained: 0, 1, {latest}")
+  })
+}
+
+test "gaps and releases that are gone are cut short, but not those that were never deployed" {
+  stdout = """
+    Surveyed 1 file at 1 address in 12 releases. The live one is r1.
+    Compared, but never deployed: b01, b02, b03, b04, b05, b06, b07, b08, b09, b10, b11
+    Deployed, but not retained: 2 more, and then g3, g4, g5, g6, g7, g8, g9, g10, g11, g12
+
+    INCOMPLETE: 11 paths couldn't be surveyed, so what follows may be wrong
+      b01/public: no such file or folder
+      b02/public: no such file or folder
+      b03/public: no such file or folder
+      b04/public: no such file or folder
+      b05/public: no such file or folder
+      b06/public: no such file or folder
+      b07/public: no such file or folder
+      b08/public: no such file or folder
+      b09/public: no such file or folder
+      b10/public: no such file or folder
+      and 1 more, which --all shows
+
+    Changed but looks unchanged: 0 collisions
+
+    Unchanged but looks changed: 0 addresses
+
+    Replay, for a reader who fetches every address after every deployment
+       #  release    downloads  needless  wasted bytes  stale
+      13  r1                 1         0             0      0
+      Wasted: 0 bytes. With the unluckiest skips at each address: 0 bytes.
+
+    Proposed times: 0 files to change
+
+    """
+  log = List.filled_by(12, n => "g{n + 1}\n").join("") + "r1\n"
+  with_tool(() => {
+    build("r1/public/index.html", "Polls close at 8\n", 1)
+    for n in 1..=11 { build("b{n.zero_pad(2)}/build.log", "failed\n", 1) }
+    expect survey_with("--root public", log) == CommandResult { exit_code: 3, stdout }
   })
 }

@@ -3,7 +3,7 @@ import file_details
 import server/scenarios { CommandResult }
 import ../fake_site { build, build_polls }
 import ../main { survey_with, with_tool }
-import ./outputs { clean_report, record_of }
+import ./outputs { clean_json, clean_report, record_of, step }
 
 with scenarios
 
@@ -25,6 +25,18 @@ test "--root and --skip choose what's surveyed" {
 
     // This would compare one release with itself.
     expect survey_with("--root ../a/public", "a\nb").exit_code == 2
+  })
+}
+
+test "the last --root and the last --format count" {
+  options = "--root www --format script --root public/ --format json --skip up/"
+  stdout = clean_json(["r1"], [step("r1", downloads: 2)])
+  with_tool(() => {
+    for name in ["public/index.html", "public/up/photo.jpg", "public/update.html", "build.log"] {
+      build("r1/{name}", name, 1)
+    }
+
+    expect survey_with(options, "r1\n") == CommandResult { exit_code: 0, stdout }
   })
 }
 
