@@ -6,25 +6,25 @@ import system
 // Linux gives up on a path after following this many links.
 pub const max_links = 40
 
-// A link directly in the releases folder that the log doesn't name, such as `current`. The disk
-// can't say where it once led.
-pub data Unlogged { name: Text }
+// A link directly in the releases folder that neither the log nor --new names, such as `current`.
+// The disk can't say where it once led.
+pub data Switchable { name: Text }
 
-pub fn Unlogged.reason(self) -> Text { "it goes through {@name}, which may have led elsewhere" }
+pub fn Switchable.reason(self) -> Text { "it goes through {@name}, which may have led elsewhere" }
 
 // Returns where a path leads, as a path below the top that has no links in it. Fails with the first
-// Unlogged link on its way, if there is one, whether or not the rest leads anywhere.
-pub fn resolve(top: Path, folder: io.Folder, logged: Set<Text>, path: Str) -> Text {
-  var tracer = Tracer { top, folder, logged }
+// Switchable link on its way, if there is one, whether or not the rest leads anywhere.
+pub fn resolve(top: Path, folder: io.Folder, named: Set<Text>, path: Str) -> Text {
+  var tracer = Tracer { top, folder, named }
   tracer.follow("", path)
   file_details.resolve_inside_text(top, path, :follow)
 }
 
 // Goes along a path a name at a time, as the kernel does, to see each link on the way.
-type Tracer { top: read Path, folder: read io.Folder, logged: read Set<Text>, links_met: Int = 0 }
+type Tracer { top: read Path, folder: read io.Folder, named: read Set<Text>, links_met: Int = 0 }
 
 // `start` is a folder below the top, with no links in its path.
-fn Tracer.follow(edit self, start: Str, path: Str) fails io.Error | Unlogged {
+fn Tracer.follow(edit self, start: Str, path: Str) fails io.Error | Switchable {
   var reached = Text(start), rest = path
   while not rest.is_empty() {
     (name, after) = rest.cut('/')
@@ -40,14 +40,14 @@ fn Tracer.follow(edit self, start: Str, path: Str) fails io.Error | Unlogged {
     found = file_details.metadata_in(@folder, next) else return
     match found.kind {
       :folder | :unknown => reached = next
-      :link if reached.is_empty() and not @logged.has(name) => fail Unlogged { name }
+      :link if reached.is_empty() and not @named.has(name) => fail Switchable { name }
       :link => return @follow_link(reached, next, rest)
       else => return
     }
   }
 }
 
-fn Tracer.follow_link(edit self, parent: Str, link: Str, rest: Str) fails io.Error | Unlogged {
+fn Tracer.follow_link(edit self, parent: Str, link: Str, rest: Str) fails io.Error | Switchable {
   @links_met += 1
   if @links_met > max_links { fail @folder.error(link, :invalid) }
 

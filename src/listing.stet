@@ -3,7 +3,7 @@ import file_details
 import io
 import system { FileTime }
 import unix { Metadata }
-import ./links { Unlogged, max_links }
+import ./links { Switchable, max_links }
 import ./loops { Exit, Loops }
 
 // The parts of a file's metadata that a write moves. Build tools can put `modified` back, but only
@@ -87,20 +87,20 @@ fn Listing.states(self) -> Map<Text, State> {
   )
 }
 
-// The folder that holds the releases, and the names that the log has for them, or is about to have.
-pub type Top { path: Path, pub readonly folder: io.Folder, logged: Set<Text> }
+// The folder that holds the releases, and the names that the log and --new give them.
+pub type Top { path: Path, pub readonly folder: io.Folder, named: Set<Text> }
 
-pub fn Top.open(path: Path, logged: [Text] = []) -> Top {
-  Top { path, folder: io.Folder.open_to_read(path), logged: Set.of(logged) }
+pub fn Top.open(path: Path, named: [Text] = []) -> Top {
+  Top { path, folder: io.Folder.open_to_read(path), named: Set.of(named) }
 }
 
-// Every folder is a release. A link, such as `current`, is one only if it counts as logged.
+// Every folder is a release. A link, such as `current`, is one only if it's named.
 pub fn Top.release_names(self) -> List<Text> {
   // `@folder.list()` would silently leave out a release that's renamed before it's looked up. A
   // name that may be a release is kept, so that the walk either surveys it or notes a gap.
   @folder.list_names().filter(name => {
     found = file_details.metadata_in(@folder, name) else return true
-    found.kind is :folder | :unknown or (found.kind is :link and @logged.has(name))
+    found.kind is :folder | :unknown or (found.kind is :link and @named.has(name))
   })
 }
 
@@ -112,7 +112,7 @@ pub fn Top.folders_and_links(self, names: Set<Text>) -> List<Text> {
   )
 }
 
-fn Top.resolve(self, path: Str) -> Text { links.resolve(@path, @folder, @logged, path) }
+fn Top.resolve(self, path: Str) -> Text { links.resolve(@path, @folder, @named, path) }
 
 // `resolve` reports some disk errors as a missing target, so this asks the kernel directly. A link
 // that has itself gone isn't a dangling one: it may have been renamed, and still be served.
@@ -177,7 +177,7 @@ pub fn list(top: Top, releases: [Text], scope: Scope = Scope {}) -> Listing {
 fn Listing.add_release(edit self, top: Top, edit known: Loops, release: Size, path: Str) {
   resolved = top.resolve(path) catch e {
     match e {
-      Unlogged(link) => return @add_gap(path, link.reason())
+      Switchable(link) => return @add_gap(path, link.reason())
       io.Error { reason: :denied, .. } => return @add_gap(path, out_of_reach)
       io.Error(failure) => fail failure
     }
@@ -214,7 +214,7 @@ fn Listing.add_entry(edit self, top: Top, edit known: Loops, place: Place, found
 fn Listing.add_link(edit self, top: Top, edit known: Loops, place: Place) {
   target = top.resolve(place.path) catch e {
     match e {
-      Unlogged(link) => return @add_gap(place.path, link.reason())
+      Switchable(link) => return @add_gap(place.path, link.reason())
       io.Error { reason: :missing | :not_folder, .. } => {
         if top.leads_nowhere(place.path) { return }
         return @add_gap(place.path, "it couldn't be followed")
