@@ -9,7 +9,7 @@ fn survey_of(files: [File], log: Str) -> Survey {
     addresses: ["/z", "/y", "/x"],
     states: [],
     files,
-    history: deployments.History.of(deployments.logged_names(log), releases),
+    history: deployments.History.of(deployments.parse(log).names, releases),
     gaps: [],
   }
 }

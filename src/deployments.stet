@@ -14,43 +14,36 @@ pub data History {
   missing: List<Text>,  // names in the log that aren't retained releases
 }
 
-pub type LogError =
-  | empty
-  | live_release_missing(Text)
-  | names_ignored(Text)
-  | slash_in_name(Text)
-  | comment_is_name(Text)
+pub data DeploymentLog {
+  names: List<Text>,    // the release that each entry names, oldest first
+  comments: Set<Text>,  // each both with and without the spaces around it
+}
 
-// Returns the release that each entry of the log names, oldest first.
-pub fn logged_names(log: [u8]) -> List<Text> {
-  system.decode_file_name(log)
-    .lines()
-    .map(line => Text(line.trim()))
-    .filter(name => not name.is_empty() and not is_comment(name))
+pub fn parse(bytes: [u8]) -> DeploymentLog {
+  text = system.decode_file_name(bytes)
+  var names = List<Text>(), comments = Set<Text>()
+  for line in text.lines() {
+    trimmed = line.trim()
+    if trimmed.starts_with("#") {
+      comments.extend([Text(line), Text(trimmed)])
+    } else if not trimmed.is_empty() {
+      names.push(trimmed)
+    }
+  }
+
+  DeploymentLog { names, comments }
 }
 
 // Whether a line with just this name would be accepted, and read back as it.
 pub fn can_log(name: Str) -> Bool {
-  not name.has('/') and logged_names(system.raw_name_bytes(name)) == [Text(name)]
+  not is_path(name) and parse(system.raw_name_bytes(name)).names == [Text(name)]
 }
 
-// Returns the log's comments, each with and without the spaces around it.
-pub fn comments(log: [u8]) -> Set<Text> {
-  text = system.decode_file_name(log)
-  lines = text.lines().filter(line => is_comment(line))
-  Set.of(lines.map(line => Text(line)) + lines.map(line => Text(line.trim())))
-}
+// The log can't hold a path, which would pass for a release that was deleted.
+pub fn is_path(name: Str) -> Bool { name.has('/') }
 
-fn is_comment(line: Str) -> Bool { line.trim_start().starts_with("#") }
-
-// Old releases are routinely deleted, but if the live one isn't there, this is the wrong log or the
-// wrong folder.
 pub fn History.of(names: [Text], releases: [Text]) -> History {
-  // A path would pass for a release that was deleted.
-  if names.first_where(each => each.has('/')) is some(path) { fail LogError.slash_in_name(path) }
-
-  live = names.last() else fail LogError.empty
-  if not releases.has(live) { fail LogError.live_release_missing(live) }
+  require names.last() is some(live) and releases.has(live)
 
   var deployments = List<Deployment>(), missing = Set<Text>(), debuts = Map<Text, Size>()
   var previous_debut: Size = 0

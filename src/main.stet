@@ -10,6 +10,7 @@ import ./json_report
 import ./listing { Gap, Scope }
 import ./record { Entry }
 import ./report
+import ./request { Refusal, Request }
 import ./script
 import ./survey
 import ./time_text { WrittenTime }
@@ -110,6 +111,11 @@ fn run(options: Options) -> Status {
     last survey.gather returned seen and seen.releases.has(name)
   }
 
+  // The survey is given the whole log, and just what --ignore said.
+  claim before survey.gather(asked: given) {
+    last deployments.parse returned log and given.log == log and given.ignored == options.ignore
+  }
+
   // The survey is given all of the old record, and a new one loses nothing of either.
   claim before survey.gather(remembered: given) {
     last read_record returned entries and given == entries
@@ -122,19 +128,16 @@ fn run(options: Options) -> Status {
       and record.keeps(renewed, added)
   }
 
-  log = io.reader_or_stdin(options.log.path()).read_all()
+  asked = Request {
+    log: deployments.parse(io.reader_or_stdin(options.log.path()).read_all()),
+    new: options.new,
+    ignored: options.ignore,
+    scope: Scope { root: options.root, skipped: options.skip },
+    is_for_record: options.format == :record,
+  }
+
   remembered = read_record(options)
-  scope = Scope { root: options.root, skipped: options.skip }
-  is_for_record = options.format == :record
-  surveyed = survey.gather(
-    options.releases.path(),
-    log,
-    scope,
-    options.ignore,
-    remembered,
-    is_for_record,
-    options.new,
-  )
+  surveyed = survey.gather(options.releases.path(), asked, remembered)
 
   // A file that wasn't seen would be missing from a record, and may collide with a script's time.
   if options.format is :script | :record and surveyed.gaps.first() is some(gap) { fail gap }
@@ -151,7 +154,7 @@ fn run(options: Options) -> Status {
 
   io.with_stdout(print => print(output))
   if not surveyed.gaps.is_empty() { return :incomplete }
-  if is_for_record { return :recorded }
+  if asked.is_for_record { return :recorded }
   if analyzed.is_clean() { :clean } else { :findings }
 }
 
@@ -175,27 +178,7 @@ fn main() -> u8 {
   status = run(options) catch e {
     return match e {
       io.Error(failure) => complain(:failed, "{failure}")
-      deployments.LogError(:empty) => complain(:failed, "the log has no deployments")
-      deployments.LogError(:live_release_missing(name)) => complain(
-        :failed,
-        "the log ends with {name}, which isn't a release in {options.releases.text()}",
-      )
-      deployments.LogError(:names_ignored(name)) =>
-        complain(:failed, "the log names {name}, so --ignore can't leave it out")
-      deployments.LogError(:slash_in_name(line)) =>
-        complain(:failed, "the log has the line {line}, but a release's name can't have a / in it")
-      deployments.LogError(:comment_is_name(line)) => complain(
-        :failed,
-        "the log's line {line} is a comment, but also a folder or link in {options.releases.text()}",
-      )
-      survey.NewError(:missing(name)) => complain(
-        :failed,
-        "--new names '{name}', which isn't a folder or link in {options.releases.text()}",
-      )
-      survey.NewError(:ignored(name)) =>
-        complain(:failed, "--new names '{name}', so --ignore can't leave it out")
-      survey.NewError(:unloggable(name)) =>
-        complain(:failed, "--new names '{name}', which the log couldn't hold")
+      Refusal(refusal) => complain(:failed, refusal.reason(options.releases.text()))
       record.Damage(damage) => {
         file = options.record else panic("only --record reads a record")
         complain(:failed, "can't use the record {file.text()}: {damage.reason()}")

@@ -1,9 +1,9 @@
 // Gathers what's on the disk and in the log. This and its helpers are all that touch the site.
 import ./contents { Hashed }
 import ./deployments { History }
-import ./ignoring { is_ignored }
-import ./listing { Gap, Scope, State }
+import ./listing { Gap, State }
 import ./record { Entry }
+import ./request { Accepted, Request }
 import ./site { File, Sighting, Time, links_agree }
 
 // The numbers in a File are positions in `releases`, `addresses` and `states`.
@@ -35,18 +35,8 @@ pub fn Survey.entries(self, now: Time) -> List<Entry> {
   })
 }
 
-// Why the release that --new names can't go live.
-pub type NewError = missing(Text) | ignored(Text) | unloggable(Text)
-
-pub fn gather(
-  folder: Path,
-  log: [u8],
-  scope: Scope,
-  ignored: [Text] = [],
-  remembered: [Entry] = [],
-  is_for_record: Bool = false,
-  new: Text? = none,
-) -> Survey {
+// `remembered` is what the old record has.
+pub fn gather(folder: Path, asked: Request, remembered: [Entry] = []) -> Survey {
   // No file and no gap is lost on the way.
   claim if succeeds {
     last contents.identify(listed: walked) returned identified
@@ -71,7 +61,7 @@ pub fn gather(
 
   // All of the old record is compared, and a new one gets just the deployed releases' files.
   claim before contents.identify(remembered: given) { given == remembered }
-  claim if succeeds and is_for_record {
+  claim if succeeds and asked.is_for_record {
     every file: File {
       result.to_record.any(each => each.file == file)
         == (result.files.has(file)
@@ -90,45 +80,26 @@ pub fn gather(
 
   // A release that was ever deployed can't be ignored by its name, even once it's gone.
   claim if succeeds {
-    last deployments.logged_names returned names and every name in names { not ignored.has(name) }
+    every name in asked.log.names { not asked.ignored.has(name) }
   }
 
   // Each choice of releases is given the whole log, and just what --ignore said.
-  claim before releases_in(_, names, patterns) {
-    last deployments.logged_names returned all_names and names == all_names and patterns == ignored
-  }
+  claim before Request.releases_in(given, _) { given == asked }
 
   // The new release is one of those that are surveyed.
-  claim if succeeds and new is some(name) { result.releases.has(name) }
+  claim if succeeds and asked.new is some(name) { result.releases.has(name) }
 
-  if new is some(name) {
-    if not deployments.can_log(name) { fail NewError.unloggable(name) }
-    if is_ignored(name, ignored) { fail NewError.ignored(name) }
-  }
-
-  logged = deployments.logged_names(log)
-  if logged.first_where(each => ignored.has(each)) is some(name) {
-    fail deployments.LogError.names_ignored(name)
-  }
-
-  top = listing.Top.open(folder, if new is some(name) { logged + [name] } else { logged })
-  if top.folders_and_links(deployments.comments(log)).first() is some(name) {
-    fail deployments.LogError.comment_is_name(name)
-  }
-
-  releases = releases_in(top, logged, ignored)
-  if new is some(name) and not releases.has(name) { fail NewError.missing(name) }
-
-  history = History.of(logged, releases)
-  listed = listing.list(top, releases, scope)
+  Accepted { top, releases } = asked.accept(folder)
+  history = History.of(asked.log.names, releases)
+  listed = listing.list(top, releases, asked.scope)
   deployed = Set.of(history.deployments.map(deployment => deployment.release))
-  to_record = if is_for_record { deployed } else { Set<Size>() }
+  to_record = if asked.is_for_record { deployed } else { Set<Size>() }
   identified = contents.identify(top.folder, listed, remembered, to_record)
   var gaps = listed.gaps + identified.gaps
 
   // A walk takes time, and misses whatever arrives or changes behind it.
   if gaps.is_empty() {
-    gaps = listed.differences(listing.list(top, releases_in(top, logged, ignored), scope))
+    gaps = listed.differences(listing.list(top, asked.releases_in(top), asked.scope))
   }
 
   Survey {
@@ -142,28 +113,4 @@ pub fn gather(
     sightings: identified.sightings,
     to_record: identified.to_record,
   }
-}
-
-// Reports list releases in this order: as they first went live, and then the rest by name.
-fn releases_in(top: listing.Top, logged: [Text], ignored: [Text]) -> List<Text> {
-  // Just the folders with an ignored name are left out.
-  claim if succeeds {
-    last listing.Top.release_names returned found and every name: Text {
-      result.has(name) == (found.has(name) and not is_ignored(name, ignored))
-    }
-  }
-
-  // No star hides a deployed release, whatever it matches.
-  claim if succeeds {
-    last listing.Top.release_names returned found
-      and every name in logged { result.has(name) == found.has(name) }
-  }
-
-  present = top.release_names()
-  if logged.first_where(each => is_ignored(each, ignored) and present.has(each)) is some(name) {
-    fail deployments.LogError.names_ignored(name)
-  }
-
-  releases = present.filter(name => not is_ignored(name, ignored))
-  releases.sorted_by(name => logged.find(name) else logged.size)
 }

@@ -1,7 +1,10 @@
 import file_details
 import io
 import system { FakeDisk }
+import ./deployments
 import ./fake_site { in_site }
+import ./listing { Scope }
+import ./request { Refusal }
 
 with Fs, Disk, FileInfo, FileControl = FakeDisk.new()
 
@@ -11,14 +14,35 @@ fn build_site() {
   file_details.make_symlink("d", "site/b/e")
 }
 
+fn gather_site(log: [u8], ignored: [Text] = [], skipped: [Text] = []) -> Survey {
+  gather("site", Request { log: deployments.parse(log), ignored, scope: Scope { skipped } })
+}
+
+test "a log has to end with a release that's retained" {
+  build_site()
+  expect gather_site("# nothing yet\n") fails Refusal.empty_log
+  expect gather_site("a\nd\n") fails Refusal.live_release_missing("d")
+}
+
+test "a log of any bytes is read or refused" (log: List<u8>) {
+  for release in ["a", "b", "c"] { Fs.files["site/{release}/x"] = [] }
+  whole = concat([log, "\nc"])
+  if deployments.parse(log).names.any(name => name.has('/')) {
+    expect gather_site(whole) fails Refusal.slash_in_name(_)
+  } else {
+    surveyed = gather_site(whole)
+    expect surveyed.releases[surveyed.history.live()] == "c"
+  }
+}
+
 test "whichever call to the disk fails, the survey is right or says that it isn't" {
   build_site()
-  whole = gather("site", "a\nb", Scope {})
+  whole = gather_site("a\nb")
   expect whole.files.size == 5 and whole.gaps.is_empty()
 
   failing_call = each(0..=300)
   Fs.failing_calls = [failing_call]
-  surveyed = gather("site", "a\nb", Scope {}) catch io.Error(_) { return }
+  surveyed = gather_site("a\nb") catch io.Error(_) { return }
   expect surveyed == whole or not surveyed.gaps.is_empty()
   if failing_call == 300 { expect not Fs.failing_calls.is_empty() }  // Every call has had its turn.
 }
@@ -30,14 +54,14 @@ test "whichever call to the disk fails, a link through current doesn't pass" {
   file_details.make_symlink("hop", "site/a/latest")
   failing_call = each(0..=100)
   Fs.failing_calls = [failing_call]
-  surveyed = gather("site", "a", Scope { skipped: ["/hop"] }) catch io.Error(_) { return }
+  surveyed = gather_site("a", skipped: ["/hop"]) catch io.Error(_) { return }
   expect not surveyed.gaps.is_empty() and not surveyed.addresses.has("/latest")
   if failing_call == 100 { expect not Fs.failing_calls.is_empty() }  // Every call has had its turn.
 }
 
 test "releases come in the order that they first went live" {
   for release in ["a", "r10", "r9"] { Fs.files["site/{release}/x"] = [] }
-  expect gather("site", "r9\nr10\nr9", Scope {}).releases == ["r9", "r10", "a"]
+  expect gather_site("r9\nr10\nr9").releases == ["r9", "r10", "a"]
 }
 
 // Renames something just before one of the survey's lookups, as a deployment or a cleanup might.
@@ -60,7 +84,7 @@ test "if the site changes midway, the survey is of the site before or after, or 
   for path in ["site/next/y", "site/common"] { Fs.files[path] = [] }
   file_details.make_symlink("../common", "site/next/z")
   file_details.make_symlink("b/y", "site/spare")
-  before = gather("site", "a\nb", Scope {})
+  before = gather_site("a\nb")
   turn = each(0..=100)
   var meddler = each(
     Meddler { from: "site/a", to: "site/c", lookups_left: turn },
@@ -70,8 +94,8 @@ test "if the site changes midway, the survey is of the site before or after, or 
     Meddler { from: "site/a/y", to: "site/a/z", lookups_left: turn },
     Meddler { from: "site/spare", to: "site/common", lookups_left: turn },
   )
-  surveyed = with FileInfo = edit meddler { gather("site", "a\nb", Scope {}) }
-  after = gather("site", "a\nb", Scope {})
+  surveyed = with FileInfo = edit meddler { gather_site("a\nb") }
+  after = gather_site("a\nb")
   expect surveyed == before or surveyed == after or not surveyed.gaps.is_empty()
   if turn == 0 { expect after != before }
   if turn == 100 { expect after == before }  // Every lookup has had its turn.
@@ -83,17 +107,17 @@ test "a release that's renamed before it's looked up is a gap" {
   // What "0" was can't be known once it has gone, so a plain file has to count too.
   Fs.files[each("site/0/x", "site/0")] = []
   var meddler = Meddler { from: "site/0", to: "site/c", lookups_left: 0 }
-  surveyed = with FileInfo = edit meddler { gather("site", "a\nb", Scope {}) }
+  surveyed = with FileInfo = edit meddler { gather_site("a\nb") }
   expect surveyed.gaps == [Gap { path: "0", reason: "no such file or folder" }]
 }
 
 test "a build that's renamed midway does no harm, if a star matches both names" {
   build_site()
-  before = gather("site", "a\nb", Scope {})
+  before = gather_site("a\nb")
   Fs.files["site/tmp.1/x"] = []
   turn = each(0..=100)
   var meddler = Meddler { from: "site/tmp.1", to: "site/tmp.2", lookups_left: turn }
-  surveyed = with FileInfo = edit meddler { gather("site", "a\nb", Scope {}, ["tmp.*"]) }
+  surveyed = with FileInfo = edit meddler { gather_site("a\nb", ["tmp.*"]) }
   expect surveyed == before
   if turn == 100 { expect meddler.lookups_left >= 0 }  // Every lookup has had its turn.
 }
@@ -103,29 +127,27 @@ test "a star can't hide a logged release that comes back midway" {
   Fs.files["site/tmp.1/x"] = []
   var meddler = Meddler { from: "site/tmp.1", to: "site/tmp.2", lookups_left: 0 }
   with FileInfo = edit meddler {
-    expect gather("site", "tmp.2\nb", Scope {}, ["tmp.*"]) fails deployments.LogError.names_ignored(
-      "tmp.2"
-    )
+    expect gather_site("tmp.2\nb", ["tmp.*"]) fails Refusal.logged_ignored("tmp.2")
   }
 }
 
 test "a file that moves into a folder that has been walked isn't lost" {
   for path in ["site/a/d/x", "site/a/e/y"] { Fs.files[path] = [] }
   var meddler = Meddler { from: "site/a/e/y", to: "site/a/d/y", lookups_left: each(0..20) }
-  surveyed = with FileInfo = edit meddler { gather("site", "a", Scope {}) }
+  surveyed = with FileInfo = edit meddler { gather_site("a") }
   expect surveyed.files.size == 2 or not surveyed.gaps.is_empty()
 }
 
 test "whatever moves anywhere at any point, a complete survey is of the site before or after" {
   build_site()
   Fs.files["site/b/z/x"] = []
-  before = gather("site", "b", Scope {})
+  before = gather_site("b")
   from = each("a", "a/d", "a/d/x", "a/y", "b/d", "b/d/x", "b/e", "b/y", "b/z", "b/z/x")
   to = each("c", "a/c", "a/d/x", "b/d/c", "b/y", "b/z/c")
   turn = each(0..=70)
   var meddler = Meddler { from: in_site(from), to: in_site(to), lookups_left: turn }
-  surveyed = with FileInfo = edit meddler { gather("site", "b", Scope {}) }
-  after = gather("site", "b", Scope {})
+  surveyed = with FileInfo = edit meddler { gather_site("b") }
+  after = gather_site("b")
   expect surveyed == before or surveyed == after or not surveyed.gaps.is_empty()
 
   // Every lookup has had its turn, and a site that's left alone has no gap.
