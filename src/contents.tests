@@ -1,12 +1,13 @@
 import system { FakeDisk }
 import ./fake_site { set_time }
+import ./top_folder { Top }
 
 with Fs, Disk, FileInfo, FileControl = FakeDisk.new()
 
 fn top() -> io.Folder { io.Folder.open_to_read("site") }
 
 fn listed() -> Listing {
-  site = listing.Top.open("site")
+  site = Top.open("site")
   listing.list(site, site.release_names())
 }
 

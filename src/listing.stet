@@ -4,7 +4,8 @@ import io
 import system { FileTime }
 import unix { Metadata }
 import ./links { Switchable, max_links }
-import ./loops { Exit, Loops }
+import ./loops { Loops }
+import ./top_folder { Top, is_within }
 
 // The parts of a file's metadata that a write moves. Build tools can put `modified` back, but only
 // the kernel sets `changed`.
@@ -85,67 +86,6 @@ fn Listing.states(self) -> Map<Text, State> {
     @names,
     name => (@roots[name.release] + addresses[name.address], @inodes[name.inode].state),
   )
-}
-
-// The folder that holds the releases, and the names that the log and --new give them.
-pub type Top { path: Path, pub readonly folder: io.Folder, named: Set<Text> }
-
-pub fn Top.open(path: Path, named: [Text] = []) -> Top {
-  Top { path, folder: io.Folder.open_to_read(path), named: Set.of(named) }
-}
-
-// Every folder is a release. A link, such as `current`, is one only if it's named.
-pub fn Top.release_names(self) -> List<Text> {
-  // `@folder.list()` would silently leave out a release that's renamed before it's looked up. A
-  // name that may be a release is kept, so that the walk either surveys it or notes a gap.
-  @folder.list_names().filter(name => {
-    found = file_details.metadata_in(@folder, name) else return true
-    found.kind is :folder | :unknown or (found.kind is :link and @named.has(name))
-  })
-}
-
-// Returns those of `names` that a folder or a link directly in the top has, spelled exactly so.
-pub fn Top.folders_and_links(self, names: Set<Text>) -> List<Text> {
-  @folder.list_names().filter(
-    name => names.has(name)
-      and file_details.metadata_in(@folder, name)?.kind is some(:folder | :link)
-  )
-}
-
-fn Top.resolve(self, path: Str) -> Text { links.resolve(@path, @folder, @named, path) }
-
-// `resolve` reports some disk errors as a missing target, so this asks the kernel directly. A link
-// that has itself gone isn't a dangling one: it may have been renamed, and still be served.
-fn Top.leads_nowhere(self, path: Str) -> Bool {
-  link = @path.inside(path) else panic("a path from the walk is below the top")
-  file_details.metadata(link, follow: true) is none
-    and file_details.metadata_in(@folder, path)?.kind == :link
-}
-
-// Leaves out whatever can't be seen, which is a gap once the walk gets there.
-fn Top.exits_of(self, from: Str) -> List<Exit> {
-  folder = @folder.subfolder(from) catch _ { return [] }
-
-  // Unlike `list_names`, this gives each name's kind, which saves looking up every file.
-  :ok(entries) = FileInfo.read_folder(folder.handle) else return []
-  entries.filter_map(entry => {
-    if entry.kind == :file { return none }
-    @exit_at(from, "{from}/{entry.text()}") catch _ { none }
-  })
-}
-
-fn Top.exit_at(self, from: Str, path: Str) -> Exit? {
-  if @is_folder(path) { return Exit { from, to: path } }
-
-  // A link that never ends, or ends at a folder above it, is a loop by itself.
-  around = Exit { from, to: from, link: path }
-  to = @resolve(path) catch io.Error { reason: :invalid, .. } { return around }
-  if is_within(from, to) { return around }
-  if @is_folder(to) { Exit { from, to, link: path } } else { none }
-}
-
-fn Top.is_folder(self, path: Str) -> Bool {
-  file_details.metadata_in(@folder, path)?.kind == :folder
 }
 
 // Where the walk is: the address that's served, the path below the top that it's served from, and
@@ -230,7 +170,7 @@ fn Listing.add_link(edit self, top: Top, edit known: Loops, place: Place) {
 
   // Going around a loop would take every way through its links. But --skip may cut one short.
   if found?.kind == :folder and not @scope.skips_below(place.address) {
-    known.explore(target, folder => top.exits_of(folder))
+    known.explore(top, target)
     if known.links.has(place.path) { return @add_gap(place.path, endless) }
 
     // Nothing further can be served, and any loop there is known by now.
@@ -239,11 +179,6 @@ fn Listing.add_link(edit self, top: Top, edit known: Loops, place: Place) {
 
   reached = Place { ..place, path: target, link_count: place.link_count + 1 }
   @add_entry(top, edit known, reached, found)
-}
-
-fn is_within(path: Str, folder: Str) -> Bool {
-  rest = path.strip_prefix(folder) else return false
-  folder.is_empty() or rest.is_empty() or rest.starts_with("/")
 }
 
 fn Listing.add_file(edit self, place: Place, state: State) {
