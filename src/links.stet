@@ -6,25 +6,41 @@ import system
 // Linux gives up on a path after following this many links.
 pub const max_links = 40
 
-// A link directly in the releases folder that neither the log nor --new names, such as `current`.
-// The disk can't say where it once led.
-pub data Switchable { name: Text }
+// Why a path can't be followed.
+pub type Obstacle =
+  // A link directly in the releases folder that neither the log nor --new names, such as `current`.
+  // The disk can't say where it once led.
+  | switchable(Text)
+  | disk(system.FsError)
 
-pub fn Switchable.reason(self) -> Text { "it goes through {@name}, which may have led elsewhere" }
+pub const out_of_reach =
+  "it leads out of the releases folder, or through a folder that's closed to you"
+
+pub fn Obstacle.reason(self) -> Text {
+  match self {
+    :switchable(name) => "it goes through {name}, which may have led elsewhere"
+    :disk(:denied) => out_of_reach
+    :disk(error) => "{error}"
+  }
+}
 
 // Returns where a path leads, as a path below the top that has no links in it. Fails with the first
-// Switchable link on its way, if there is one, whether or not the rest leads anywhere.
-pub fn resolve(top: Path, folder: io.Folder, named: Set<Text>, path: Str) -> Text {
-  var tracer = Tracer { top, folder, named }
-  tracer.follow("", path)
-  file_details.resolve_inside_text(top, path, :follow)
+// switchable link on its way, if there is one, whether or not the rest leads anywhere.
+pub fn resolve(top: Path, folder: io.Folder, named: Set<Text>, path: Str) -> Text fails Obstacle {
+  {
+    var tracer = Tracer { top, folder, named }
+    tracer.follow("", path)
+    file_details.resolve_inside_text(top, path, :follow)
+  } catch io.Error(failure) {
+    fail Obstacle.disk(failure.reason)
+  }
 }
 
 // Goes along a path a name at a time, as the kernel does, to see each link on the way.
 type Tracer { top: read Path, folder: read io.Folder, named: read Set<Text>, links_met: Int = 0 }
 
 // `start` is a folder below the top, with no links in its path.
-fn Tracer.follow(edit self, start: Str, path: Str) fails io.Error | Switchable {
+fn Tracer.follow(edit self, start: Str, path: Str) fails io.Error | Obstacle {
   var reached = Text(start), rest = path
   while not rest.is_empty() {
     (name, after) = rest.cut('/')
@@ -40,14 +56,14 @@ fn Tracer.follow(edit self, start: Str, path: Str) fails io.Error | Switchable {
     found = file_details.metadata_in(@folder, next) else return
     match found.kind {
       :folder | :unknown => reached = next
-      :link if reached.is_empty() and not @named.has(name) => fail Switchable { name }
+      :link if reached.is_empty() and not @named.has(name) => fail Obstacle.switchable(name)
       :link => return @follow_link(reached, next, rest)
       else => return
     }
   }
 }
 
-fn Tracer.follow_link(edit self, parent: Str, link: Str, rest: Str) fails io.Error | Switchable {
+fn Tracer.follow_link(edit self, parent: Str, link: Str, rest: Str) fails io.Error | Obstacle {
   @links_met += 1
   if @links_met > max_links { fail @folder.error(link, :invalid) }
 

@@ -1,9 +1,8 @@
 // Walks the release folders, and records what the disk says about each file. It reads no contents.
 import file_details
-import io
 import system { FileTime }
 import unix { Metadata }
-import ./links { Switchable, max_links }
+import ./links { max_links }
 import ./loops { Loops }
 import ./top_folder { Top, is_within }
 
@@ -31,7 +30,6 @@ pub data Name { release: Size, address: Size, inode: Size }
 pub data Gap { path: Text, reason: Text }
 
 pub const changed_meanwhile = "it changed during the survey"
-const out_of_reach = "it leads out of the releases folder, or through a folder that's closed to you"
 const endless = "it leads back to a folder above it, so its addresses never end"
 
 // The part of each release that's surveyed.
@@ -115,14 +113,7 @@ pub fn list(top: Top, releases: [Text], scope: Scope = Scope {}) -> Listing {
 }
 
 fn Listing.add_release(edit self, top: Top, edit known: Loops, release: Size, path: Str) {
-  resolved = top.resolve(path) catch e {
-    match e {
-      Switchable(link) => return @add_gap(path, link.reason())
-      io.Error { reason: :denied, .. } => return @add_gap(path, out_of_reach)
-      io.Error(failure) => fail failure
-    }
-  }
-
+  resolved = top.resolve(path) catch obstacle { return @add_gap(path, obstacle.reason()) }
   @add_folder(top, edit known, Place { release, address: "", path: resolved, above: Frozen.of([]) })
 }
 
@@ -152,16 +143,13 @@ fn Listing.add_entry(edit self, top: Top, edit known: Loops, place: Place, found
 
 // A server follows a link, and sends the size and time of what it finds.
 fn Listing.add_link(edit self, top: Top, edit known: Loops, place: Place) {
-  target = top.resolve(place.path) catch e {
-    match e {
-      Switchable(link) => return @add_gap(place.path, link.reason())
-      io.Error { reason: :missing | :not_folder, .. } => {
-        if top.leads_nowhere(place.path) { return }
-        return @add_gap(place.path, "it couldn't be followed")
-      }
-      io.Error { reason: :denied, .. } => return @add_gap(place.path, out_of_reach)
-      io.Error(failure) => fail failure
+  target = top.resolve(place.path) catch obstacle {
+    if obstacle is not :disk(:missing | :not_folder) {
+      return @add_gap(place.path, obstacle.reason())
     }
+
+    if top.leads_nowhere(place.path) { return }
+    return @add_gap(place.path, "it couldn't be followed")
   }
 
   if place.above.any(folder => is_within(folder, target)) { return @add_gap(place.path, endless) }

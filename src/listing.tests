@@ -1,4 +1,6 @@
+import io
 import system { FakeDisk }
+import ./links { out_of_reach }
 
 with Fs, Disk, FileInfo, FileControl = FakeDisk.new()
 

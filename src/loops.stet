@@ -2,7 +2,6 @@
 // leads there, but this looks in each just once, and passes over its files.
 import file_details
 import graph
-import io
 import ./top_folder { Top, is_within }
 
 // A way from one folder to another: down into a subfolder, or along the link with this path.
@@ -57,7 +56,7 @@ fn exit_at(top: Top, from: Str, path: Str) -> Exit? {
 
   // A link that never ends, or ends at a folder above it, is a loop by itself.
   around = Exit { from, to: from, link: path }
-  to = top.resolve(path) catch io.Error { reason: :invalid, .. } { return around }
+  to = top.resolve(path) catch :disk(:invalid) { return around }
   if is_within(from, to) { return around }
   if is_folder(top, to) { Exit { from, to, link: path } } else { none }
 }
