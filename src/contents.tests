@@ -1,6 +1,7 @@
 import system { FakeDisk }
 import ./fake_site { set_time }
 import ./top_folder { Top }
+import ./walk
 
 with Fs, Disk, FileInfo, FileControl = FakeDisk.new()
 
@@ -8,7 +9,7 @@ fn top() -> io.Folder { io.Folder.open_to_read("site") }
 
 fn listed() -> Listing {
   site = Top.open("site")
-  listing.list(site, site.release_names())
+  walk.list(site, site.release_names())
 }
 
 test "files are told apart by their last byte, and times are cut to seconds" {

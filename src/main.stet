@@ -7,13 +7,14 @@ import system
 import ./analysis
 import ./deployments
 import ./json_report
-import ./listing { Gap, Scope }
+import ./listing { Gap }
 import ./record { Entry }
 import ./report
 import ./request { Refusal, Request }
 import ./script
 import ./survey
 import ./time_text { WrittenTime }
+import ./walk { Scope }
 
 // The survey changes no file, and has no other program do so.
 claim never uses files except [files.read]

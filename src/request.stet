@@ -1,8 +1,8 @@
 // What a survey is asked to do, and every reason to refuse its log, --new or --ignore.
 import ./deployments { DeploymentLog, can_log, is_path }
 import ./ignoring { is_ignored }
-import ./listing { Scope }
 import ./top_folder { Top }
+import ./walk { Scope }
 
 pub data Request {
   log: DeploymentLog,

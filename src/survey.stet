@@ -5,6 +5,7 @@ import ./listing { Gap, State }
 import ./record { Entry }
 import ./request { Accepted, Request }
 import ./site { File, Sighting, Time, links_agree }
+import ./walk
 
 // The numbers in a File are positions in `releases`, `addresses` and `states`.
 pub data Survey {
@@ -56,7 +57,7 @@ pub fn gather(folder: Path, asked: Request, remembered: [Entry] = []) -> Survey 
   }
 
   claim before contents.identify(listed: walked) {
-    last listing.list returned first and first == walked
+    last walk.list returned first and first == walked
   }
 
   // All of the old record is compared, and a new one gets just the deployed releases' files.
@@ -72,7 +73,7 @@ pub fn gather(folder: Path, asked: Request, remembered: [Entry] = []) -> Survey 
   // A survey is only complete if a walk after the reading found just what the one before it did.
   claim if succeeds and result.gaps.is_empty() {
     after contents.identify(listed: walked) returned _ {
-      last listing.list returned again and again == walked
+      last walk.list returned again and again == walked
     }
   }
 
@@ -91,7 +92,7 @@ pub fn gather(folder: Path, asked: Request, remembered: [Entry] = []) -> Survey 
 
   Accepted { top, releases } = asked.accept(folder)
   history = History.of(asked.log.names, releases)
-  listed = listing.list(top, releases, asked.scope)
+  listed = walk.list(top, releases, asked.scope)
   deployed = Set.of(history.deployments.map(deployment => deployment.release))
   to_record = if asked.is_for_record { deployed } else { Set<Size>() }
   identified = contents.identify(top.folder, listed, remembered, to_record)
@@ -99,7 +100,7 @@ pub fn gather(folder: Path, asked: Request, remembered: [Entry] = []) -> Survey 
 
   // A walk takes time, and misses whatever arrives or changes behind it.
   if gaps.is_empty() {
-    gaps = listed.differences(listing.list(top, asked.releases_in(top), asked.scope))
+    gaps = listed.differences(walk.list(top, asked.releases_in(top), asked.scope))
   }
 
   Survey {

@@ -3,8 +3,8 @@ import io
 import system { FakeDisk }
 import ./deployments
 import ./fake_site { in_site }
-import ./listing { Scope }
 import ./request { Refusal }
+import ./walk { Scope }
 
 with Fs, Disk, FileInfo, FileControl = FakeDisk.new()
 

@@ -1,6 +1,7 @@
 import io
-import system { FakeDisk }
+import system { FakeDisk, FileTime }
 import ./links { out_of_reach }
+import ./listing { Gap }
 
 with Fs, Disk, FileInfo, FileControl = FakeDisk.new()
 
@@ -59,7 +60,7 @@ test "a link to the top doesn't make the walk endless" {
   Fs.files["site/a/x"] = []
   file_details.make_symlink("..", "site/a/up")
   expect listed().lines() == ["0 /x a/x"]
-  expect listed().gaps == [Gap { path: "a/up", reason: endless }]
+  expect listed().gaps == [Gap { path: "a/up", reason: in_a_loop }]
 }
 
 test "a link is a release only if the log names it" {
@@ -98,11 +99,11 @@ fn listed_with(describe: fn(Metadata) -> Metadata?) -> Listing {
   Fs.files["site/a/x"] = []
   top = Top.open("site")
   first = file_details.metadata_in(top.folder, "a/x") else panic("a/x was just made")
-  var listing = list(top, ["a"])
+  scope = Scope {}
+  var walker = Walker { top, scope, loops: Loops(), listed: list(top, ["a"]) }
   place = Place { release: 1, address: "/x", path: "b/x", above: Frozen.of([]) }
-  var known = Loops()
-  listing.add_entry(top, edit known, place, describe(first))
-  listing
+  walker.add_entry(place, describe(first))
+  walker.listed
 }
 
 test "a file that's gone by the time it's looked up is a gap" {
@@ -170,7 +171,7 @@ test "each link of a loop is a gap, but a link into the loop is followed" {
   file_details.make_symlink("en", "site/a/home")
   expect listed().addresses() == ["/en/x", "/fr/x", "/home/x"]
   expect Set.of(listed().gaps).keys()
-    == ["a/en/fr", "a/fr/en"].map(path => Gap { path, reason: endless })
+    == ["a/en/fr", "a/fr/en"].map(path => Gap { path, reason: in_a_loop })
 }
 
 test "a loop is no gap if every way around it is skipped" {
@@ -178,7 +179,7 @@ test "a loop is no gap if every way around it is skipped" {
   listing = list(Top.open("site"), ["a"], Scope { skipped: ["/en/fr", "fr/en/fr/"] })
   expect listing.addresses() == ["/en/x", "/fr/en/x", "/fr/x"] and listing.gaps.is_empty()
   expect list(Top.open("site"), ["a"], Scope { skipped: ["/en/fr", "/fr/en/x"] }).gaps
-    == [Gap { path: "a/en/fr", reason: endless }]
+    == [Gap { path: "a/en/fr", reason: in_a_loop }]
 }
 
 test "a chain of linked folders is walked as far as Linux follows it" {
