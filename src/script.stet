@@ -3,17 +3,15 @@ import shlex
 import system
 import ./analysis { Change }
 import ./listing { State }
+import ./script_paths { Target, Targets, from_its_folder, locate_functions }
 import ./site { File, Time }
 import ./survey { Survey }
 import ./time_text { show_time }
 
-// The longest path that Linux takes in one call.
-const max_path_bytes = 4095
-
-// With paths of that length, this keeps a command well under the kernel's limit on arguments.
+// Even with the longest paths, this keeps a command well under the kernel's limit on arguments.
 const paths_per_command = 100
 
-const preamble = """
+const opening = """
   #!/bin/sh
   # Sets the proposed times, unless a file at one of their addresses has changed since the survey.
   # Run it once, on the folder that was surveyed.
@@ -29,25 +27,13 @@ const preamble = """
 
   refuse() \{ printf '%s has changed since the survey\\n' "$1" >&2; }
 
-  # Sets `located` to a path by which Linux can open a file, or fails if there's no file. Linux
-  # gives up on a path with too many links, but realpath doesn't. The dot keeps a final newline.
-  locate() \{
-    located=$1
-    [ -e "$1" ] || \{ real=$(realpath -e -q "$1" && echo .) && located=$\{real%??}; }
-  }
 
-  # Takes a function and some paths, and calls it on their located ones. This is the slow way.
-  with_located() \{
-    action=$1
-    shift
-    for path do
-      locate "$path" || true
-      shift
-      set -- "$@" "$located"
-    done
-    "$action" "$@"
-  }
+  """
 
+// `check` pairs each path with the next line of `found`. But `stat` prints no line for a missing
+// file, so `locate` has to succeed before `read` runs, or every later file would get the wrong
+// line. Its `wanted` is in a pipeline's subshell, and has nothing to do with that of `set_time`.
+const check_function = """
   # Takes the lines that the survey saw and then their paths, and names each file that differs.
   check() \{
     surveyed=$1
@@ -61,6 +47,13 @@ const preamble = """
     return 1
   }
 
+
+  """
+
+// `store` takes the time in the global `wanted`, because `with_located` treats all of its action's
+// arguments as paths. It leaves the times that it read back in the global `stored`, so that a
+// second try replaces whatever the first one read, where printing them would add to it.
+const set_functions = """
   # touch succeeds even if the disk rounds the time or can't hold it, so the time is read back.
   store() \{ touch -c -m -d "$wanted" "$@" && stored=$(stat -L -c @%Y "$@"); }
 
@@ -75,6 +68,8 @@ const preamble = """
 
 
   """
+
+const preamble = opening + locate_functions + check_function + set_functions
 
 const stop_if_stale = """
   if $is_stale; then
@@ -105,26 +100,28 @@ pub fn write(changes: [Change], surveyed: Survey) -> List<u8> {
 fn check_commands(files: [File], surveyed: Survey) -> Text {
   var commands = ""
   for batch in files.chunks(paths_per_command) {
-    var states = List<State>(), paths = List<Text>()
-    for file in batch {
-      (state, path) = (surveyed.states[file.inode], "./{surveyed.path_of(file)}")
-      if path.size <= max_path_bytes {
-        states.push(state)
-        paths.push(path)
-      } else {
-        found = from_its_folder(path, name => "states {shlex.quote(name)}")
-        commands.add("if [ \"$( {found} )\" != '{stat_line(state)}' ]; then\n")
-        commands.add("  refuse {shlex.quote(path)}\n  is_stale=true\nfi\n")
-      }
-    }
-
-    if not paths.is_empty() {
-      lines = states.map(stat_line).join("\n")
-      commands.add("check \\\n'{lines}'{arguments(paths)} || is_stale=true\n")
-    }
+    Targets { short, long } = Targets.of(batch, surveyed)
+    for target in long { commands.add(check_long(target, surveyed.states)) }
+    if not short.is_empty() { commands.add(check_short(short, surveyed.states)) }
   }
 
   commands
+}
+
+fn check_short(targets: [Target], states: [State]) -> Text {
+  lines = targets.map(target => stat_line(states[target.inode])).join("\n")
+  "check \\\n'{lines}'{arguments(targets)} || is_stale=true\n"
+}
+
+fn check_long(target: Target, states: [State]) -> Text {
+  found = from_its_folder(target, nearby => "states {shlex.quote(nearby.path)}")
+  """
+    if [ "$( {found} )" != '{stat_line(states[target.inode])}' ]; then
+      refuse {shlex.quote(target.path)}
+      is_stale=true
+    fi
+
+    """
 }
 
 // The line that the script's `states` prints for a file.
@@ -140,26 +137,18 @@ fn set_commands(changes: [Change], surveyed: Survey) -> Text {
   var commands = ""
   for time, group in changes.group_by(change => change.to) {
     by_inode = Map.of(group, change => (change.file.inode, change.file))
-    paths = by_inode.map((_, file) => "./{surveyed.path_of(file)}")
-    for batch in paths.filter(path => path.size <= max_path_bytes).chunks(paths_per_command) {
-      commands.add("{set_time(time, batch)}\n")
-    }
-
-    for path in paths.filter(path => path.size > max_path_bytes) {
-      commands.add("{from_its_folder(path, name => set_time(time, [name]))}\n")
+    Targets { short, long } = Targets.of(by_inode.values(), surveyed)
+    for batch in short.chunks(paths_per_command) { commands.add("{set_time(time, batch)}\n") }
+    for target in long {
+      commands.add("{from_its_folder(target, nearby => set_time(time, [nearby]))}\n")
     }
   }
 
   commands
 }
 
-fn set_time(time: Time, paths: [Text]) -> Text { "set_time @{time}{arguments(paths)}" }
+fn set_time(time: Time, targets: [Target]) -> Text { "set_time @{time}{arguments(targets)}" }
 
-fn arguments(paths: [Text]) -> Text { paths.map(path => " \\\n  {shlex.quote(path)}").join("") }
-
-// Goes down a folder at a time, in a subshell so that later commands still start from the top.
-fn from_its_folder(path: Str, command: fn(Text) -> Text) -> Text {
-  names = path.split('/').map(name => "./{name}")
-  descent = names[1..names.size - 1].map(folder => "cd -P {shlex.quote(folder)} || exit\n")
-  "(\n{descent.join("")}{command(names[names.size - 1])}\n)"
+fn arguments(targets: [Target]) -> Text {
+  targets.map(target => " \\\n  {shlex.quote(target.path)}").join("")
 }
