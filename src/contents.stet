@@ -16,7 +16,7 @@ pub data Identified {
   files: List<File>,  // those that could be compared
   gaps: List<Gap>,    // one for each inode that couldn't
   sightings: List<Sighting>,
-  to_record: List<Hashed>,
+  files_to_record: List<Hashed>,
 }
 
 // Every file of `releases_to_record` is read. Others are only read if a comparison needs it.
@@ -45,10 +45,11 @@ pub fn identify(
   claim last read_chosen returned digests and recalls(result, remembered, listed, digests)
 
   // Just the files of those releases are to be recorded, each with the digest that was read.
-  claim result.to_record.map(each => each.file)
+  claim result.files_to_record.map(each => each.file)
     == result.files.filter(file => releases_to_record.has(file.release))
-  claim last read_chosen returned digests
-    and every each in result.to_record { digests.get(each.file.inode) == :hashed(each.digest) }
+  claim last read_chosen returned digests and every each in result.files_to_record {
+    digests.get(each.file.inode) == :hashed(each.digest)
+  }
 
   readings = read_chosen(top, listed.inodes, choose(listed, remembered, releases_to_record))
   files = describe(listed, readings)
@@ -56,7 +57,7 @@ pub fn identify(
     files,
     gaps: unread(listed, readings),
     sightings: recall(listed, readings, remembered),
-    to_record: files.filter(file => releases_to_record.has(file.release)).map(file => {
+    files_to_record: files.filter(file => releases_to_record.has(file.release)).map(file => {
       :hashed(digest) = readings[file.inode] else panic("a file to record has been read")
       Hashed { file, digest }
     }),

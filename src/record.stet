@@ -9,7 +9,8 @@ pub data Entry { address: Text, size: Int, time: Time, sha256: Digest, seen: Tim
 
 pub Entry is Json
 
-fn Entry.version(self) -> (Str, Time, Int, Digest) { (@address, @time, @size, @sha256) }
+// Entries with the same key become one.
+fn Entry.merge_key(self) -> (Str, Time, Int, Digest) { (@address, @time, @size, @sha256) }
 
 data Count is Json { entries: Int }
 
@@ -61,12 +62,12 @@ pub fn merge(entries: [Entry]) -> List<Entry> {
 
   var latest = Map<(Str, Time, Int, Digest), Size>()
   for at, entry in entries {
-    invariant every key, kept in latest { kept < at and entries[kept].version() == key }
+    invariant every key, kept in latest { kept < at and entries[kept].merge_key() == key }
     invariant every done in entries[..at] {
-      latest.get(done.version()) is some(kept) and entries[kept].seen >= done.seen
+      latest.get(done.merge_key()) is some(kept) and entries[kept].seen >= done.seen
     }
 
-    edit best = latest.get_or_insert(entry.version(), at)
+    edit best = latest.get_or_insert(entry.merge_key(), at)
     if entry.seen > entries[best].seen { best = at }
   }
 

@@ -16,8 +16,8 @@ pub data Survey {
   files: List<File>,
   history: History,
   gaps: List<Gap>,
-  sightings: List<Sighting> = [],  // what the old record has at these addresses
-  to_record: List<Hashed> = [],    // the logged releases' files, if the survey is for a record
+  sightings: List<Sighting> = [],      // what the old record has at these addresses
+  files_to_record: List<Hashed> = [],  // the logged releases' files, if the survey is for a record
 }
 
 // Returns the path below the releases folder that the server opens for a file. It may have links.
@@ -27,7 +27,7 @@ pub fn Survey.path_of(self, file: File) -> Text {
 
 // Returns what this survey adds to a record.
 pub fn Survey.entries(self, now: Time) -> List<Entry> {
-  @to_record.map(each => Entry {
+  @files_to_record.map(each => Entry {
     address: @addresses[each.file.address],
     size: each.file.content.size,
     time: each.file.time,
@@ -43,7 +43,7 @@ pub fn gather(folder: Path, asked: Request, remembered: [Entry] = []) -> Survey 
     last contents.identify(listed: walked) returned identified
       and result.files == identified.files
       and result.sightings == identified.sightings
-      and result.to_record == identified.to_record
+      and result.files_to_record == identified.files_to_record
       and ((every gap: Gap {
         result.gaps.has(gap) == (walked.gaps + identified.gaps).has(gap)
       }) or walked.gaps.size + identified.gaps.size == 0)
@@ -64,7 +64,7 @@ pub fn gather(folder: Path, asked: Request, remembered: [Entry] = []) -> Survey 
   claim before contents.identify(remembered: given) { given == remembered }
   claim if succeeds and asked.is_for_record {
     every file: File {
-      result.to_record.any(each => each.file == file)
+      result.files_to_record.any(each => each.file == file)
         == (result.files.has(file)
           and result.history.deployments.any(each => each.release == file.release))
     }
@@ -94,8 +94,8 @@ pub fn gather(folder: Path, asked: Request, remembered: [Entry] = []) -> Survey 
   history = History.of(asked.log.names, releases)
   listed = walk.list(top, releases, asked.scope)
   deployed = Set.of(history.deployments.map(deployment => deployment.release))
-  to_record = if asked.is_for_record { deployed } else { Set<Size>() }
-  identified = contents.identify(top.folder, listed, remembered, to_record)
+  releases_to_record = if asked.is_for_record { deployed } else { Set<Size>() }
+  identified = contents.identify(top.folder, listed, remembered, releases_to_record)
   var gaps = listed.gaps + identified.gaps
 
   // A walk takes time, and misses whatever arrives or changes behind it.
@@ -112,6 +112,6 @@ pub fn gather(folder: Path, asked: Request, remembered: [Entry] = []) -> Survey 
     history,
     gaps: Set.of(gaps).keys(),  // Links can lead to one gap by many ways.
     sightings: identified.sightings,
-    to_record: identified.to_record,
+    files_to_record: identified.files_to_record,
   }
 }
