@@ -37,7 +37,7 @@ pub fn identify(
   // The files are described from the digests that were read, so `describe`'s claim covers them.
   claim last read_chosen(_, inodes, _) returned digests
     and inodes == listed.inodes
-    and last describe(walked, given) returned files
+    and last describe(walked, given, _) returned files
     and walked == listed
     and given == digests
     and result.files == files
@@ -52,11 +52,12 @@ pub fn identify(
   }
 
   readings = read_chosen(top, listed.inodes, choose(listed, remembered, releases_to_record))
-  files = describe(listed, readings)
+  ids = ContentIds.of(readings)
+  files = describe(listed, readings, ids)
   Identified {
     files,
     gaps: unread(listed, readings),
-    sightings: recall(listed, readings, remembered),
+    sightings: recall(listed, ids, remembered),
     files_to_record: files.filter(file => releases_to_record.has(file.release)).map(file => {
       :hashed(digest) = readings[file.inode] else panic("a file to record has been read")
       Hashed { file, digest }
@@ -109,7 +110,8 @@ spec fn stands_for(
 }
 
 // Returns a file for each name, unless its inode couldn't be read.
-fn describe(listed: Listing, readings: [Reading]) -> List<File> {
+fn describe(listed: Listing, readings: [Reading], ids: ContentIds) -> List<File> {
+  proved require tells_apart(ids.by_inode, readings)
   proved require readings.size == listed.inodes.size
   proved require every a in listed.names {
     every b in listed.names {
@@ -131,14 +133,13 @@ fn describe(listed: Listing, readings: [Reading]) -> List<File> {
     }
   }
 
-  (ids, _) = content_ids(readings)
   listed.names.filter_map(name => {
     state = listed.inodes[name.inode].state
     File {
       release: name.release,
       address: name.address,
       inode: name.inode,
-      content: Content { size: state.size, id: try ids[name.inode] },
+      content: Content { size: state.size, id: try ids.by_inode[name.inode] },
       time: state.modified.seconds,
     }
   })
@@ -159,26 +160,21 @@ spec fn could_hold(listed: Listing, readings: [Reading], bytes: [List<u8>]) -> B
     }
 }
 
-// Returns the id of each inode's content, and that of each digest. An id is the first inode that's
-// known to have the content.
-fn content_ids(readings: [Reading]) -> (List<Size?>, Map<Digest, Size>) {
-  claim result.0.size == readings.size
-  claim every i in 0..readings.size { (result.0[i] is none) == (readings[i] is :failed(_)) }
-  claim every i in 0..readings.size {
-    every j in 0..readings.size {
-      if i != j and result.0[i] is not none {
-        (result.0[i] == result.0[j]) == (readings[i] is :hashed(_) and readings[i] == readings[j])
-      }
-    }
-  }
+// The id of a content is the first inode that's known to have it.
+data ContentIds {
+  by_inode: List<Size?>,  // none if the inode couldn't be read
+  by_digest: Map<Digest, Size>,
+}
 
+fn ContentIds.of(readings: [Reading]) -> ContentIds {
+  claim tells_apart(result.by_inode, readings)
   claim every i in 0..readings.size {
     if readings[i] is :hashed(digest) {
-      result.1.has(digest) and result.0[i] == result.1.get(digest)
+      result.by_digest.has(digest) and result.by_inode[i] == result.by_digest.get(digest)
     }
   }
 
-  claim every digest, id in result.1 { readings.get(id) == :hashed(digest) }
+  claim every digest, id in result.by_digest { readings.get(id) == :hashed(digest) }
 
   var ids = List<Size?>(), first_inodes = Map<Digest, Size>()
   for inode, reading in readings {
@@ -202,17 +198,29 @@ fn content_ids(readings: [Reading]) -> (List<Size?>, Map<Digest, Size>) {
     }
   }
 
-  (ids, first_inodes)
+  ContentIds { by_inode: ids, by_digest: first_inodes }
+}
+
+// Each inode has an id unless its reading failed, and two share one exactly when they were read and
+// have the same digest.
+spec fn tells_apart(ids: [Size?], readings: [Reading]) -> Bool {
+  ids.size == readings.size
+    and (every i in 0..readings.size { (ids[i] is none) == (readings[i] is :failed(_)) })
+    and every i in 0..readings.size {
+      every j in 0..readings.size {
+        if i != j and ids[i] is not none {
+          (ids[i] == ids[j]) == (readings[i] is :hashed(_) and readings[i] == readings[j])
+        }
+      }
+    }
 }
 
 // Returns a sighting for each entry whose address was surveyed.
-fn recall(listed: Listing, readings: [Reading], remembered: [Entry]) -> List<Sighting> {
-  if remembered.is_empty() { return [] }
-  (_, ids) = content_ids(readings)
-  unmatched = readings.size  // No file's content has this id.
+fn recall(listed: Listing, ids: ContentIds, remembered: [Entry]) -> List<Sighting> {
+  unmatched = ids.by_inode.size  // No file's content has this id.
   remembered.filter_map(entry => Sighting {
     address: try listed.address_number(entry.address),
-    content: Content { size: entry.size, id: ids.get(entry.sha256) else unmatched },
+    content: Content { size: entry.size, id: ids.by_digest.get(entry.sha256) else unmatched },
     time: entry.time,
     seen: entry.seen,
   })
