@@ -6,11 +6,9 @@ import os
 import pathlib
 import random
 import re
-import shutil
-import subprocess
 
-SHELLS = [shell for shell in ["sh", "bash"] if shutil.which(shell)]
-FLATTENED = 315532800
+from common import FLATTENED, NEW_YEAR, SHELLS, run_script, survey, write
+
 WAYS = ["{up}", "{here}/{site}", "{here}/to-{site}"]  # how a link may get to the releases folder
 SITES = (pathlib.Path(f"site{n}") for n in itertools.count())
 
@@ -21,15 +19,13 @@ def build(folders):
     print(site, flush=True)
     for number, folder in enumerate(folders):
         (site / folder).mkdir(parents=True)
-        (site / folder / "index.html").write_text(f"{number:03}")
-        os.utime(site / folder / "index.html", (FLATTENED, FLATTENED))
+        write(site / folder / "index.html", f"{number:03}", FLATTENED)
     return site
 
 
 def run(site, log, form, *options):
-    command = [os.environ["PROGRAM"], site, "-", "--now", "2027-01-01T00:00:00Z", "--format", form]
-    lines = "\n".join(log).encode()
-    return subprocess.run([*command, *options], input=lines, capture_output=True, timeout=30)
+    """A walk that took every way around a loop would run out of time."""
+    return survey(site, log, form, NEW_YEAR, *options, timeout=30)
 
 
 def check_editions(count):
@@ -103,19 +99,18 @@ def check_chain(length, way="{up}", root="", prefix="r", shell="sh"):
     site, log = build_chain(length, way, root, prefix)
     options = [f"--root={root}", "--ignore=build*", f"--retire=@{FLATTENED}"]
     first = site / "r1" / root
-    (first / "odd *\n").touch()
-    os.utime(first / "odd *\n", (FLATTENED, FLATTENED))
+    write(first / "odd *\n", "", FLATTENED)
 
     script = run(site, log, "script", *options).stdout
     os.utime(first / "index.html", (FLATTENED, FLATTENED + 1))
-    result = subprocess.run([shell, "-s", site], input=script, capture_output=True)
+    result = run_script(script, site, shell, capture_output=True)
     named = re.findall("(.*) has changed", result.stderr.decode())
     assert result.returncode == 1
     assert {(site / path).resolve() for path in named} == {(first / "index.html").resolve()}
 
     os.utime(first / "index.html", (FLATTENED, FLATTENED))
     report, script = (run(site, log, form, *options).stdout for form in ["json", "script"])
-    result = subprocess.run([shell, "-s", site], input=script, capture_output=True)
+    result = run_script(script, site, shell, capture_output=True)
     assert (result.returncode, result.stderr) == (0, b""), result.stderr[-200:]
     assert run(site, log, "report", *options).returncode == 0
 

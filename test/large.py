@@ -2,7 +2,8 @@
 """Surveys 100,000 files with a time limit, to catch work that grows with the square of a site."""
 import json
 import os
-import subprocess
+
+from common import run_script, survey, write
 
 RELEASES, PAGES = 20, 5000
 
@@ -15,21 +16,16 @@ for release in range(RELEASES):
         if kind == 2 and release > 0:
             os.link(f"site/r0/{name}", path)
             continue
-        with open(path, "w") as file:
-            file.write(f"{page:05} {release if kind == 0 else 0:04}")
-        os.utime(path, (1, 1000 + release if kind == 1 else 1))
-
-log = "".join(f"r{release}\n" for release in range(RELEASES)).encode()
+        write(path, f"{page:05} {release if kind == 0 else 0:04}", 1000 + release if kind == 1 else 1)
 
 
 def run(form):
-    command = [os.environ["PROGRAM"], "site", "-", "--format", form]
-    return subprocess.run(command, input=log, stdout=subprocess.PIPE, timeout=120)
+    return survey("site", [f"r{release}" for release in range(RELEASES)], form, timeout=120)
 
 
 report = json.loads(run("json").stdout)
 assert len(report["collisions"]) == len(report["churn"]) == PAGES // 4
 assert report["wasted_bytes"] == PAGES // 4 * (RELEASES - 1) * 10
 
-subprocess.run(["sh", "-s", "site"], input=run("script").stdout, check=True)
+run_script(run("script").stdout, "site", check=True)
 assert run("report").returncode == 0

@@ -3,7 +3,8 @@
 import hashlib
 import json
 import os
-import subprocess
+
+from common import survey, write
 
 PAGES, ENTRIES, NOW = 5000, 1_000_000, 86400
 OWN = hashlib.sha256(b"page").hexdigest()
@@ -18,16 +19,13 @@ def record(entries):
 
 
 def run(form):
-    options = ["--record", "served.jsonl", "--format", form, "--now", "1970-01-02T00:00:00Z"]
-    command = [os.environ["PROGRAM"], "site", "-", *options]
-    return subprocess.run(command, input=b"r1", stdout=subprocess.PIPE, timeout=120).stdout
+    options = ["--record", "served.jsonl", "--now", "1970-01-02T00:00:00Z"]
+    return survey("site", ["r1"], form, *options, timeout=120).stdout
 
 
 os.makedirs("site/r1")
 for page in range(PAGES):
-    with open(f"site/r1/{page:04}", "w") as file:
-        file.write("page")
-    os.utime(file.name, (1, 1))
+    write(f"site/r1/{page:04}", "page", 1)
 
 # One page had many contents behind one time, and another had many times. The rest is spread evenly.
 entries = [(0, 1, f"{n:064x}", n) for n in range(0, ENTRIES, 4)]

@@ -8,18 +8,13 @@ import itertools
 import json
 import os
 import random
-import subprocess
+
+from common import link, survey, write
 
 FOLDERS = ["r1", "r2"]
 LOG = ["r1", "live", "r2"]  # "live" is a link.
 UNLOGGED = ["current", "previous"]
 LINKS = ["l0", "l1", "current"]  # Inside a release, that name is like any other.
-
-
-def point(link, target):
-    if os.path.islink(link):
-        os.remove(link)
-    os.symlink(target, link)
 
 
 def build(site, rng):
@@ -31,17 +26,16 @@ def build(site, rng):
     for folder in FOLDERS:
         os.makedirs(f"{site}/{folder}/www")
         for path in [f"{site}/{folder}/page", f"{site}/{folder}/www/page"]:
-            open(path, "w").close()
-            os.utime(path, (0, next(seconds)))
-        point(f"{site}/{folder}/hop", f"{release('..')}/www")
-        point(f"{site}/{folder}/public", rng.choice(["www", "./www/", "hop"]))
+            write(path, "", next(seconds))
+        link(f"{release('..')}/www", f"{site}/{folder}/hop")
+        link(rng.choice(["www", "./www/", "hop"]), f"{site}/{folder}/public")
         for name in LINKS:
             way = rng.choice([".", "../hop"] + [f"{release('../..')}/{x}" for x in ["www", "public"]])
             end = rng.choice(["page", "page", "../page", "gone", "page/", "gone/../page", *LINKS])
-            point(f"{site}/{folder}/www/{name}", f"{way}/{end}")
+            link(f"{way}/{end}", f"{site}/{folder}/www/{name}")
     if rng.random() < 0.1:
-        point(f"{site}/r1/www/l0", "../../previous")
-    point(f"{site}/live", rng.choice(FOLDERS * 8 + ["current"]))
+        link("../../previous", f"{site}/r1/www/l0")
+    link(rng.choice(FOLDERS * 8 + ["current"]), f"{site}/live")
     os.symlink(site, f"to-{site}")
 
 
@@ -56,7 +50,7 @@ def first_unlogged(site, path):
     """A path meets a link first if it loops when that link does, and not when that link dangles."""
     def loops(looped):
         for name in UNLOGGED:
-            point(f"{site}/{name}", name if name == looped else "gone")
+            link(name if name == looped else "gone", f"{site}/{name}")
         return error_at(f"{site}/{path}") == errno.ELOOP
 
     return None if loops(None) else next(filter(loops, UNLOGGED), None)
@@ -96,12 +90,12 @@ for seed in range(600):
     gaps, times = expect(site)
 
     # With every time retired, the changes list every file.
-    command = [os.environ["PROGRAM"], rng.choice(["", "./", f"{os.getcwd()}/"]) + f"to-{site}", "-"]
-    command += ["--root", "public", "--format", "json"] + [f"--retire=@{n}" for n in range(1, 5)]
+    top = rng.choice(["", "./", f"{os.getcwd()}/"]) + f"to-{site}"
+    options = ["--root", "public"] + [f"--retire=@{n}" for n in range(1, 5)]
     for current in FOLDERS + ["gone"]:
-        point(f"{site}/current", current)
-        point(f"{site}/previous", rng.choice(["r1", "r1/page", "current", "gone", "/"]))
-        result = subprocess.run(command, input="\n".join(LOG).encode(), stdout=subprocess.PIPE)
+        link(current, f"{site}/current")
+        link(rng.choice(["r1", "r1/page", "current", "gone", "/"]), f"{site}/previous")
+        result = survey(top, LOG, "json", *options)
         report = json.loads(result.stdout)
         assert report["gaps"] == gaps, (report["gaps"], gaps)
         assert {(c["release"], c["address"]): c["from"] for c in report["changes"]} == times

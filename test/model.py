@@ -9,8 +9,9 @@ import json
 import os
 import random
 import re
-import subprocess
 import time
+
+from common import relative_link, run_script, survey
 
 RELEASES = ["r1", "r2", "r3", "r4"]
 FILES = ["/a", "/ab", "/d/c"]
@@ -59,10 +60,6 @@ def plan(folder, rng, ignored):
     )
 
 
-def link(target, path):
-    os.symlink(os.path.relpath(target, os.path.dirname(path)), path)
-
-
 def build(site, rng):
     made, folders = [], []
     for release in site.ignored + RELEASES:
@@ -71,13 +68,13 @@ def build(site, rng):
         os.makedirs(top)
         paths = [top + address for address in FILES]
         if folders and rng.random() < 0.15:
-            link(rng.choice(folders), f"{top}/d")
+            relative_link(rng.choice(folders), f"{top}/d")
             paths.remove(f"{top}/d/c")
         else:
             os.mkdir(f"{top}/d")
         folders.append(f"{top}/d")
         if rng.random() < 0.4:
-            link(rng.choice(folders), f"{top}/e")
+            relative_link(rng.choice(folders), f"{top}/e")
         if site.root:
             paths.append(f"{site.folder}/{release}/a")  # It isn't served, but may be linked to.
 
@@ -88,7 +85,7 @@ def build(site, rng):
             if roll < 0.3 and made:
                 os.link(rng.choice(made), path)
             elif roll < 0.4 and made:
-                link(rng.choice(made), path)
+                relative_link(rng.choice(made), path)
             else:
                 with open(path, "wb") as file:
                     file.write(rng.choice(CONTENTS))
@@ -203,22 +200,22 @@ def show(seconds):
 
 
 def run(site, form):
-    command = [os.environ["PROGRAM"], site.folder, "-", "--now", show(NOW), "--format", form]
+    options = ["--now", show(NOW)]
     if site.new:
-        command += ["--new", site.new]
+        options += ["--new", site.new]
     if site.root:
-        command += ["--root", site.root]
+        options += ["--root", site.root]
     for address in site.skipped:
-        command += ["--skip", address]
+        options += ["--skip", address]
     for name in site.patterns or site.ignored:
-        command += ["--ignore", name]
+        options += ["--ignore", name]
     for seconds in site.retired:
-        command += ["--retire", show(seconds)]
+        options += ["--retire", show(seconds)]
     if site.record is not None:
-        command += ["--record", f"{site.folder}.jsonl"]
+        options += ["--record", f"{site.folder}.jsonl"]
     if site.forget is not None:
-        command += ["--forget", show(site.forget)]
-    return subprocess.run(command, input="\n".join(site.log).encode(), stdout=subprocess.PIPE)
+        options += ["--forget", show(site.forget)]
+    return survey(site.folder, site.log, form, *options)
 
 
 def check_findings(report, served):
@@ -384,7 +381,7 @@ for seed in range(2100):
     check_history(report, site)
     check_replay(report, before, [name for name in site.log if name != "gone"])
 
-    subprocess.run(["sh", "-s", site.folder], input=run(site, "script").stdout, check=True)
+    run_script(run(site, "script").stdout, site.folder, check=True)
     after = serve(site)
     check_proposal(report, before, after, site.retired)
     for group in tied_groups(site, before):

@@ -6,10 +6,11 @@ import json
 import os
 import random
 import shutil
-import subprocess
 import time
 
-SHELLS = [shell for shell in ["sh", "bash"] if shutil.which(shell)]
+from common import SHELLS, run_script, survey
+
+LOG = ["a", "b"]
 NAME_BYTES = [byte for byte in range(1, 256) if byte != ord("/")]
 PATH_MAX = 4096
 YEARS = [1, 1900, 1969, 2027, 2027, 2027, 2040, 2500, 9999]
@@ -77,7 +78,7 @@ for seed in range(120):
     rng, site, expected = random.Random(seed), f"site{seed}", {}
     for number, length in enumerate([5, PATH_MAX - 50 + seed % 60, rng.randint(2, 3 * PATH_MAX)]):
         names, collides = (b"%d" % number, *draw_names(length, rng)), rng.random() < 0.8
-        for release in "ab":
+        for release in LOG:
             with open_file([site, release, *names]) as file:
                 file.write(release.encode() if collides else b"same")
                 os.utime(file.fileno(), (1, 1))
@@ -85,24 +86,21 @@ for seed in range(120):
 
     # The first 60 seeds try each length near the limit with times that can be set.
     year, is_coarse = (2027, False) if seed < 60 else (rng.choice(YEARS), rng.random() < 0.3)
-    command = [os.environ["PROGRAM"], site, "-", "--now", f"{year:04}-01-01T00:00:00Z", "--format"]
-    report, script = (
-        subprocess.run(command + [form], input=b"a\nb", stdout=subprocess.PIPE).stdout
-        for form in ["json", "script"]
-    )
+    now = f"--now={year:04}-01-01T00:00:00Z"
+    report, script = (survey(site, LOG, form, now).stdout for form in ["json", "script"])
     assert json.loads(report)["gaps"] == []
     for change in json.loads(report)["changes"]:
         expected[change["release"], names_in(change["address"])] = change["to"]
 
-    shell = [rng.choice(SHELLS), "-s", site]
+    shell = rng.choice(SHELLS)
     if seed % 5 == 0 and json.loads(report)["changes"]:
         release, names = rng.choice([name for name, seconds in expected.items() if seconds != 1])
         rewrite([site, release, *names])
-        refusal = subprocess.run(shell, input=script, stderr=subprocess.PIPE)
+        refusal = run_script(script, site, shell, capture_output=True)
         assert refusal.returncode == 1 and b"/".join([release.encode(), *names]) in refusal.stderr
-        script = subprocess.run(command + ["script"], input=b"a\nb", stdout=subprocess.PIPE).stdout
+        script = survey(site, LOG, "script", now).stdout
 
-    code = subprocess.run(shell, input=script, env=COARSE if is_coarse else None).returncode
+    code = run_script(script, site, shell, env=COARSE if is_coarse else None).returncode
     if not all(can_hold(seconds, is_coarse) for seconds in expected.values() if seconds != 1):
         assert code == 1
         continue

@@ -9,24 +9,13 @@ import json
 import os
 import random
 import shutil
-import subprocess
 import time
 
-SHELLS = [shell for shell in ["sh", "bash"] if shutil.which(shell)]
+from common import NEW_YEAR, SHELLS, relative_link, run_script, survey, write
+
 RELEASES = ["r1", "r2", "r3", "live"]  # The last is a link to one of the others.
+LOG = ["live", "r1"]
 ADDRESSES = ["/a", "/b's \\n *", "/d/c"]
-
-
-def write(path, content, seconds):
-    with open(path, "wb") as file:
-        file.write(content)
-    os.utime(path, (0, seconds))
-
-
-def link(target, path):
-    if os.path.lexists(path):
-        os.remove(path)
-    os.symlink(os.path.relpath(target, os.path.dirname(path)), path)
 
 
 def build(site, root, rng):
@@ -36,18 +25,18 @@ def build(site, root, rng):
         top = f"{site}/{release}{root}"
         os.makedirs(f"{top}/store")
         folders.append(f"{top}/store")
-        link(rng.choice(folders), f"{top}/d")
+        relative_link(rng.choice(folders), f"{top}/d")
         for path in [top + ADDRESSES[0], top + ADDRESSES[1], f"{top}/store/c", f"{top}/store/spare"]:
             roll = rng.random() if files else 1
             if roll < 0.2:
-                link(rng.choice(files), path)
+                relative_link(rng.choice(files), path)
                 continue
             if roll < 0.3:
                 os.link(rng.choice(files), path)
             else:
                 write(path, rng.choice([b"xx", b"yy", b"long"]), rng.choice([-1.5, 1, 2.25]))
             files.append(path)
-    link(f"{site}/{rng.choice(RELEASES[:-1])}", f"{site}/live")
+    relative_link(f"{site}/{rng.choice(RELEASES[:-1])}", f"{site}/live")
     return files
 
 
@@ -65,11 +54,11 @@ def disturb(site, root, path, rng):
         os.remove(path)
     else:
         if kind == "release link":
-            link(other, f"{site}/live")
+            relative_link(other, f"{site}/live")
         elif kind == "folder link":
-            link(f"{other}{root}/store", f"{one}{root}/d")
+            relative_link(f"{other}{root}/store", f"{one}{root}/d")
         elif os.path.islink(f"{one}{root}/a"):
-            link(path, f"{one}{root}/a")
+            relative_link(path, f"{one}{root}/a")
         return None
     return was.st_ino
 
@@ -89,12 +78,8 @@ for seed in range(400):
     rng, site = random.Random(seed), f"site{seed}"
     root = rng.choice(["", "/public"])
     files = build(site, root, rng)
-    command = [os.environ["PROGRAM"], site, "-", "--now", "2027-01-01T00:00:00Z"]
-    command += ["--skip", "/store", "--skip", "/d/spare"] + ["--root", "public/"] * bool(root)
-    report, script = (
-        subprocess.run(command + ["--format", form], input=b"live\nr1", capture_output=True).stdout
-        for form in ["json", "script"]
-    )
+    options = [NEW_YEAR, "--skip", "/store", "--skip", "/d/spare"] + ["--root", "public/"] * bool(root)
+    report, script = (survey(site, LOG, form, *options).stdout for form in ["json", "script"])
     changes = json.loads(report)["changes"]
     names = {name: name[0] + root + name[1] for name in itertools.product(RELEASES, ADDRESSES)}
     surveyed = {name: inode_of(f"{site}/{path}") for name, path in names.items()}
@@ -112,7 +97,7 @@ for seed in range(400):
     if not stale:
         expected.update({surveyed[c["release"], c["address"]]: c["to"] for c in changes})
 
-    result = subprocess.run([rng.choice(SHELLS), "-s", site], input=script, capture_output=True)
+    result = run_script(script, site, rng.choice(SHELLS), capture_output=True)
     assert (result.returncode, result.stdout) == (int(bool(stale)), b"")
     assert times_in(site) == expected
     assert {name for name, path in names.items() if path.encode() in result.stderr} == stale
