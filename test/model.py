@@ -24,6 +24,26 @@ Entry = collections.namedtuple("Entry", "address size time sha256 seen")
 
 
 @dataclasses.dataclass
+class Batch:
+    """Some random sites, and what they use besides links, --root, --skip and --retire."""
+    count: int
+    ignore: str = None  # how --ignore is given its folders: by "names" or by "stars"
+    record: bool = False
+    new: bool = False
+
+
+# A site's seed is its place among them all, so add a batch at the end to keep the other sites.
+BATCHES = [
+    Batch(1000),
+    Batch(200, ignore="names"),
+    Batch(200, ignore="names", record=True),
+    Batch(200, record=True),
+    Batch(300, ignore="stars", record=True),
+    Batch(200, ignore="stars", record=True, new=True),
+]
+
+
+@dataclasses.dataclass
 class Site:
     folder: str
     log: list  # may name "current", which is a link, and "gone", which isn't there
@@ -44,6 +64,12 @@ class Site:
 
     def skips(self, address):
         return any(f"{address}/".startswith(f"/{each.strip('/')}/") for each in self.skipped)
+
+
+def folders_to_ignore(batch, rng):
+    if batch.ignore == "stars":
+        return ["shared", "tmp.x7Qa", rng.choice([".r1", "r?", "[r]1", "r\\1", "R1", "r1-old"])]
+    return ["shared", "r"] if batch.ignore == "names" else []
 
 
 def plan(folder, rng, ignored):
@@ -347,19 +373,16 @@ def check_choice(site, group, before, after):
 
 
 refusals = collections.Counter()
-for seed in range(2100):
+for seed, batch in enumerate(batch for batch in BATCHES for _ in range(batch.count)):
     print("seed", seed)
     rng = random.Random(seed)
-    ignored = ["shared", "r"] if 1000 <= seed < 1400 else []
-    if seed >= 1600:
-        ignored = ["shared", "tmp.x7Qa", rng.choice([".r1", "r?", "[r]1", "r\\1", "R1", "r1-old"])]
-    site = plan(f"site{seed}", rng, ignored)
+    site = plan(f"site{seed}", rng, folders_to_ignore(batch, rng))
     build(site, rng)
-    if seed >= 1900:
+    if batch.new:
         site.new = rng.choice(RELEASES + ["current"] * 4)
-    if seed >= 1200:
+    if batch.record:
         add_record(site, rng)
-    if seed >= 1600:
+    if batch.ignore == "stars":
         add_stars(site, rng)
         if hides_a_release(site):
             result = run(site, rng.choice(["report", "json", "script", "record"]))
