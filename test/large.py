@@ -16,7 +16,8 @@ for release in range(RELEASES):
         if kind == 2 and release > 0:
             os.link(f"site/r0/{name}", path)
             continue
-        write(path, f"{page:05} {release if kind == 0 else 0:04}", 1000 + release if kind == 1 else 1)
+        content = f"{page:05} {release if kind == 0 else 0:04}"
+        write(path, content, 1000 + release if kind == 1 else 1)
 
 
 def run(form):

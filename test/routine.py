@@ -5,11 +5,10 @@ import itertools
 import os
 import pathlib
 import random
-import subprocess
 
-README = pathlib.Path(__file__).resolve().parent.parent / "README.md"
-ROUTINE = README.read_text(encoding="utf-8").split("```sh\n")[1].split("```")[0]
-FLATTENED = 315532800
+from common import FLATTENED, write
+from readme import deploy, run_block
+
 PAGES = [f"{n}.html" for n in range(20)] + [os.fsdecode(b"caf\xe9"), 'a "line\nbreak\\']
 RECORD = pathlib.Path("served.jsonl")
 
@@ -17,15 +16,7 @@ RECORD = pathlib.Path("served.jsonl")
 def build(release, rng):
     os.makedirs(f"releases/{release}")
     for page in PAGES:
-        path = pathlib.Path("releases", release, page)
-        path.write_text(rng.choice("abc") * rng.randint(1, 8))
-        os.utime(path, (FLATTENED, FLATTENED))
-
-
-def deploy(new, oldest):
-    path = f"{os.path.abspath('programs')}:{os.environ['PATH']}"
-    variables = dict(os.environ, PATH=path, new=new, oldest=oldest)
-    return subprocess.run(["sh", "-c", ROUTINE], env=variables).returncode
+        write(f"releases/{release}/{page}", rng.choice("abc") * rng.randint(1, 8), FLATTENED)
 
 
 def serve(release):
@@ -33,12 +24,9 @@ def serve(release):
     return [(path.read_text(), int(path.stat().st_mtime)) for path in paths]
 
 
-os.mkdir("programs")
-os.symlink(os.environ["PROGRAM"], "programs/unchanged")
-RECORD.write_text('{"entries":0}\n')
 rng = random.Random(0)
 build("r0", rng)
-pathlib.Path("deployed.log").write_text("r0\n")
+run_block("Starting a new site", variables=dict(new="r0"), check=True)
 
 history = [serve("r0")]
 for n in range(1, 41):

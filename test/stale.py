@@ -78,7 +78,8 @@ for seed in range(400):
     rng, site = random.Random(seed), f"site{seed}"
     root = rng.choice(["", "/public"])
     files = build(site, root, rng)
-    options = [NEW_YEAR, "--skip", "/store", "--skip", "/d/spare"] + ["--root", "public/"] * bool(root)
+    options = [NEW_YEAR, "--skip", "/store", "--skip", "/d/spare"]
+    options += ["--root", "public/"] * bool(root)
     report, script = (survey(site, LOG, form, *options).stdout for form in ["json", "script"])
     changes = json.loads(report)["changes"]
     names = {name: name[0] + root + name[1] for name in itertools.product(RELEASES, ADDRESSES)}

@@ -6,10 +6,10 @@ import os
 import pathlib
 import subprocess
 
-README = pathlib.Path(__file__).resolve().parent.parent / "README.md"
-ROUTINE = README.read_text(encoding="utf-8").split("```sh\n")[1].split("```")[0]
-PROGRAM = """unchanged() { "$PROGRAM" --ignore builds --ignore '*-old*' "$@"; }\n"""
-FLATTENED = 315532800
+from common import FLATTENED, write
+from readme import deploy
+
+OPTIONS = ["--ignore", "builds", "--ignore", "*-old*"]
 ODD = ["-n", "a\\nb", "it's $x *", "r#2"]
 UNLOGGABLE = ["#2", " r2", "r2 ", "r2\r", "r2\nr1"]
 FOLDERS = ["r0", "r1", "r2", "r2-old-look", "builds/b"] + ODD + UNLOGGABLE
@@ -24,20 +24,13 @@ def build(log):
     for number, folder in enumerate(FOLDERS):
         page = site / "releases" / folder / "index.html"
         page.parent.mkdir(parents=True)
-        page.write_text(f"{number:02}")
-        os.utime(page, (FLATTENED, FLATTENED))
+        write(page, f"{number:02}", FLATTENED)
     for link, target in LINKS.items():
         (site / "releases" / link).symlink_to(target)
     (site / "releases/notes").touch()
     (site / "deployed.log").write_text(log)
     (site / "served.jsonl").write_text('{"entries":0}\n')
     return site
-
-
-def deploy(site, new, oldest):
-    print(f"new={new!r} oldest={oldest!r}", flush=True)
-    variables = dict(os.environ, new=new, oldest=oldest)
-    return subprocess.run(["sh", "-c", PROGRAM + ROUTINE], cwd=site, env=variables).returncode
 
 
 def snapshot(site):
@@ -48,7 +41,7 @@ def snapshot(site):
 def expect_stop(new, code):
     site = build("early\nr0\nr1\n")
     before = snapshot(site)
-    assert deploy(site, new, oldest="r0") == code
+    assert deploy(new, "r0", site, OPTIONS) == code
     assert snapshot(site) == before
 
 
@@ -56,7 +49,7 @@ def expect_live(new, oldest, log="early\nr0\nr1\n"):
     site = build(log)
     source, doomed = (site / "releases" / new / "index.html").resolve(), site / "releases" / oldest
     page, is_needed = source.read_text(), doomed.resolve() in source.parents
-    assert deploy(site, new, oldest) == 0
+    assert deploy(new, oldest, site, OPTIONS) == 0
     served = site / "releases/current/index.html"
     assert served.read_text() == page and served.stat().st_mtime != FLATTENED
     assert (site / "deployed.log").read_text() == f"early\nr0\nr1\n{new}\n"
